@@ -1,0 +1,21 @@
+# Notes
+
+## Open questions about the spec
+- **May a group that's too sparse be merged into a healthy neighbor?** That would change the
+  neighbor, and the spec says that only full or sparse groups change. So it isn't. It merges only
+  with neighbors that are themselves too sparse or too full, and otherwise stays small.
+- **Do a node's groups go as soon as its children would fit without them?** No, for the same reason,
+  and so that a folder which hovers at the limit doesn't flicker. They go when one group is all that
+  would be left. That is the one case in which a healthy group is removed.
+- **May siblings have equal keys?** Yes. They stay together, since a key leads to one group only. If
+  there are more of them than the limit, no grouping can keep both rules, and the call fails.
+
+## What must always hold
+1. I never see more children under one node than my limit.
+2. Taking the groups out gives me back my tree: every item, once, in its order, under its parent.
+3. The ranges of sibling groups never overlap, and an item is inside the range of each group above
+   it, so a key leads me to one group only.
+4. A label tells the truth about which keys are in its group.
+5. A group that is neither too full nor too sparse keeps its range and its label, and if my tree
+   hasn't changed, nothing does.
+6. A tree that can be grouped is never refused.
