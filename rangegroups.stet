@@ -22,6 +22,10 @@ pub data Group<K, V> { label: Text, range: Range<K>, children: List<Node<K, V>> 
 // The keys from `start` up to but not including `end`. A side that's none is open.
 pub data Range<K> { start: K? = none, end: K? = none }
 
+pub fn Range.has<K: Ordered>(self, key: K) -> Bool {
+  (not (@start is some(start) and key < start)) and not (@end is some(end) and key >= end)
+}
+
 // Says where one kind of key breaks naturally, and what to call a range of them.
 pub data Style<K> {
   // Rates a break between two neighboring keys, of which the first is less. Higher is more natural,
@@ -65,6 +69,38 @@ pub fn ungroup<K: Copy + Owned, V: Copy + Owned>(nodes: [Node<K, V>]) -> List<Tr
     :item(item) =>
       [Tree { key: item.key, value: item.value, children: ungroup(item.children) }].list()
     :group(inserted) => ungroup(inserted.children)
+  })
+}
+
+// Returns the one group among these siblings that a key leads to, whether or not an item has that
+// key. If there's none, such an item would be one of the siblings itself.
+pub fn group_for<K: Ordered, V>(nodes: [Node<K, V>], key: K) -> read Group<K, V>? {
+  from nodes
+
+  :group(inserted) = try nodes.get(position_of(nodes, key)) else return none
+  if inserted.range.has(key) { inserted } else { none }
+}
+
+// Returns the items among these siblings that have the key, however deep in groups they are.
+pub fn find<K: Ordered, V>(nodes: [Node<K, V>], key: K) -> List<read Item<K, V>> {
+  from nodes
+
+  if group_for(nodes, key) is some(inserted) { return find(inserted.children, key) }
+  var found = List<read Item<K, V>>()
+  for node in nodes[position_of(nodes, key)..] {
+    :item(item) = node else break
+    if item.key != key { break }
+    found.push(item)
+  }
+
+  found
+}
+
+// The position of the first node that isn't wholly below the key.
+fn position_of<K: Ordered, V>(nodes: [Node<K, V>], key: K) -> Int {
+  nodes.partition_point(node => match node {
+    :item(item) => item.key < key
+    :group(inserted) => inserted.range.end is some(end) and end <= key
   })
 }
 
