@@ -19,3 +19,9 @@
 5. A group that is neither too full nor too sparse keeps its range and its label, and if my tree
    hasn't changed, nothing does.
 6. A tree that can be grouped is never refused.
+
+## Other rules
+- Neighbors that are all too full or too sparse are cut afresh as one stretch, so a boundary between
+  two of them can move.
+- A sparse group widens to take in the range of an emptied neighbor.
+- A new grouping leaves room to grow, so it can have a level more than the tightest packing would.

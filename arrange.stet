@@ -1,4 +1,9 @@
 // Builds the groups, a level at a time from the items up.
+//
+// The groups under one node are much like a B-tree, with two differences. A sparse group never
+// takes from a healthy neighbor, since that would change the neighbor. And a group with no children
+// or only one isn't made, so a row can have a gap between two ranges, or a lower node among its
+// groups.
 
 part of rangegroups
 
@@ -7,16 +12,129 @@ data Rules<K> { limit: Limit, style: Style<K> }
 // Groups the children of one of the user's nodes.
 fn arrange<K: Ordered + Copy + Owned, V: Copy + Owned>(
   trees: [Tree<K, V>],
+  previous: [Node<K, V>],
+  rules: Rules<K>,
+) -> List<Node<K, V>> {
+  everything = Range<K> {}
+  var nodes = refill(trees, previous, everything, rules)
+  while nodes.size == 1 and nodes[0] is :group(only) {
+    nodes = settle(only.children, height(only.children), everything, rules)
+  }
+
+  while nodes.size > rules.limit { nodes = pack(nodes, everything, rules) }
+  nodes
+}
+
+// Puts the trees, which are all within `bounds`, into the previous groups, and mends those from the
+// bottom up. The row that it returns may be too long or too short, which is its parent's concern.
+fn refill<K: Ordered + Copy + Owned, V: Copy + Owned>(
+  trees: [Tree<K, V>],
+  previous: [Node<K, V>],
+  bounds: Range<K>,
+  rules: Rules<K>,
+) -> List<Node<K, V>> {
+  var nodes = List<Node<K, V>>(), done = 0
+  for node in previous {
+    :group(known) = node else continue
+    start = if known.range.start is some(key) { count_below(trees, key) } else { 0 }
+    end = if known.range.end is some(key) { count_below(trees, key) } else { trees.size }
+    nodes.append(to_items(trees[done..start], previous, rules))
+    children = refill(trees[start..end], known.children, known.range, rules)
+    if cuts.min_size(rules.limit) <= children.size <= rules.limit {
+      nodes.append(enclose(children, known.range, rules.style))
+    } else {
+      nodes.append(children)
+    }
+
+    done = end
+  }
+
+  nodes.append(to_items(trees[done..], previous, rules))
+  settle(nodes, height(previous), bounds, rules)
+}
+
+fn count_below<K: Ordered, V>(trees: [Tree<K, V>], key: K) -> Int {
+  trees.partition_point(tree => tree.key < key)
+}
+
+// Makes an item of each tree. Its children start from the groups of the previous item with its key,
+// or if several have that key, of the one in the same position among them.
+fn to_items<K: Ordered + Copy + Owned, V: Copy + Owned>(
+  trees: [Tree<K, V>],
+  previous: [Node<K, V>],
   rules: Rules<K>,
 ) -> List<Node<K, V>> {
   var nodes = List<Node<K, V>>()
-  for tree in trees {
-    children = arrange(tree.children, rules)
+  for at, tree in trees {
+    children = if tree.children.is_empty() {
+      List<Node<K, V>>()
+    } else if find(previous, tree.key).get(at - count_below(trees, tree.key)) is some(known) {
+      arrange(tree.children, known.children, rules)
+    } else {
+      arrange(tree.children, List<Node<K, V>>(), rules)
+    }
+
     nodes.push(:item(Item { key: tree.key, value: tree.value, children }))
   }
 
-  while nodes.size > rules.limit { nodes = pack(nodes, Range<K> {}, rules) }
   nodes
+}
+
+// Makes a row of groups that are `level` high. The healthy ones of that height stay as they are,
+// and each stretch between them is grouped afresh.
+fn settle<K: Ordered + Copy + Owned, V: Copy + Owned>(
+  take nodes: List<Node<K, V>>,
+  level: Int,
+  bounds: Range<K>,
+  rules: Rules<K>,
+) -> List<Node<K, V>> {
+  if level == 0 { return nodes }
+  var settled = List<Node<K, V>>(), loose = List<Node<K, V>>(), start = copy bounds.start
+  for node in take nodes {
+    match take node {
+      :group(inserted) => if height(inserted.children) + 1 < level {
+        loose.push(:group(inserted))
+      } else if inserted.children.size < cuts.min_size(rules.limit) {
+        loose.append(take inserted.children)
+      } else {
+        stretch = Range { start, end: inserted.range.start }
+        settled.append(gather(replace(edit loose, []), level, stretch, rules))
+        start = inserted.range.end
+        settled.push(:group(inserted))
+      }
+      :item(item) => loose.push(:item(item))
+    }
+  }
+
+  settled.append(gather(loose, level, Range { start, end: bounds.end }, rules))
+  settled
+}
+
+// Groups the nodes of one stretch. They may come from several parents, and sparse groups that have
+// just become neighbors are merged first.
+fn gather<K: Ordered + Copy + Owned, V: Copy + Owned>(
+  take loose: List<Node<K, V>>,
+  level: Int,
+  stretch: Range<K>,
+  rules: Rules<K>,
+) -> List<Node<K, V>> {
+  if loose.is_empty() { return loose }
+  nodes = settle(loose, level - 1, stretch, rules)
+  if nodes.size > rules.limit {
+    pack(nodes, stretch, rules)
+  } else {
+    enclose(nodes, stretch, rules.style)
+  }
+}
+
+// How many levels of groups there are above the deepest item in the row.
+fn height<K, V>(nodes: [Node<K, V>]) -> Int {
+  var tallest = 0
+  for node in nodes {
+    if node is :group(inserted) { tallest = max(tallest, height(inserted.children) + 1) }
+  }
+
+  tallest
 }
 
 // Puts a row of nodes into one level of groups, whose ranges divide `bounds` among them.

@@ -1,5 +1,5 @@
 // Inserts labeled range groups, such as "Ma to Me", wherever a node of a sorted tree has too many
-// children.
+// children, and keeps those groups steady as items come and go.
 
 pub module
 
@@ -26,6 +26,20 @@ pub fn Range.has<K: Ordered>(self, key: K) -> Bool {
   (not (@start is some(start) and key < start)) and not (@end is some(end) and key >= end)
 }
 
+fn Range.is_empty<K: Ordered>(self) -> Bool {
+  @start is some(start) and @end is some(end) and end <= start
+}
+
+fn Range.is_before<K: Ordered>(self, other: Range<K>) -> Bool {
+  @end is some(end) and other.start is some(start) and end <= start
+}
+
+fn Range.is_within<K: Ordered>(self, outer: Range<K>) -> Bool {
+  if outer.start is some(low) and not (@start is some(start) and low <= start) { return false }
+  if outer.end is some(high) and not (@end is some(end) and end <= high) { return false }
+  true
+}
+
 // Says where one kind of key breaks naturally, and what to call a range of them.
 pub data Style<K> {
   // Rates a break between two neighboring keys, of which the first is less. Higher is more natural,
@@ -40,7 +54,10 @@ pub data Style<K> {
 
 // Why a tree was refused. A path has the position of an item among its siblings, for each level
 // from the top down.
-pub type Problem = unsorted(path: List<Int>) | too_many_equal_keys(path: List<Int>)
+pub type Problem =
+  | unsorted(path: List<Int>)
+  | too_many_equal_keys(path: List<Int>)
+  | damaged_previous
 
 Problem is Shown {
   fn text(self) -> Text {
@@ -48,6 +65,7 @@ Problem is Shown {
       :unsorted(path) => "the item at {path} has a lower key than the one before it"
       :too_many_equal_keys(path) =>
         "the item at {path} is over the limit for siblings with one key, which can't be split up"
+      :damaged_previous => "the previous grouping has ranges that are empty, overlap or don't nest"
     }
   }
 }
@@ -58,9 +76,21 @@ pub fn group<K: Ordered + Copy + Owned, V: Copy + Owned>(
   limit: Limit,
   style: Style<K>,
 ) -> List<Node<K, V>> fails Problem {
+  regroup(trees, List<Node<K, V>>(), limit, style)
+}
+
+// Groups a tree that has changed since `previous` was made from it. A group keeps its range unless
+// it's too full, too sparse, or all that's left under its node.
+pub fn regroup<K: Ordered + Copy + Owned, V: Copy + Owned>(
+  trees: [Tree<K, V>],
+  previous: [Node<K, V>],
+  limit: Limit,
+  style: Style<K>,
+) -> List<Node<K, V>> fails Problem {
   var path = List<Int>()
   check_trees(trees, limit, edit path)
-  arrange(trees, Rules { limit, style })
+  if not ranges_nest(previous, Range<K> {}) { fail :damaged_previous }
+  arrange(trees, previous, Rules { limit, style })
 }
 
 // Takes the groups out again.
@@ -114,4 +144,22 @@ fn check_trees<K: Ordered, V>(trees: [Tree<K, V>], limit: Limit, edit path: List
     check_trees(tree.children, limit, edit path)
     _ = path.pop()
   }
+}
+
+// A previous grouping may have been stored or built by hand, and its ranges go into the new one.
+fn ranges_nest<K: Ordered, V>(nodes: [Node<K, V>], bounds: Range<K>) -> Bool {
+  var earlier: read Range<K>? = none
+  for node in nodes {
+    match node {
+      :item(item) => if not ranges_nest(item.children, Range<K> {}) { return false }
+      :group(inserted) => {
+        if inserted.range.is_empty() or not inserted.range.is_within(bounds) { return false }
+        if earlier is some(range) and not range.is_before(inserted.range) { return false }
+        if not ranges_nest(inserted.children, inserted.range) { return false }
+        earlier = inserted.range
+      }
+    }
+  }
+
+  true
 }

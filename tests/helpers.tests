@@ -54,7 +54,7 @@ pub fn depth<K, V>(nodes: [Node<K, V>]) -> Int {
   nodes.map(node => if node is :group(group) { 1 + depth(group.children) } else { 0 }).max() else 0
 }
 
-fn is_in<K: Ordered>(key: K, range: Range<K>) -> Bool {
+pub fn is_in<K: Ordered>(key: K, range: Range<K>) -> Bool {
   not (range.start is some(start) and key < start) and not (range.end is some(end) and key >= end)
 }
 

@@ -1,0 +1,186 @@
+import random
+import rangegroups { Group, Node, Range, Style, Tree, group, regroup, ungroup }
+import ./helpers { depth, expect_rules, groupable, is_in, leaves, numbers, sketch, span }
+
+// With a limit of 12, a group is too sparse below 3 children.
+const four_groups = span(0, 7) + span(100, 107) + span(200, 207) + span(300, 307)
+
+// Groups `before`, regroups it as `after`, and lists the top level with each group's size.
+fn changed(before: [Int], after: [Int], limit: Int = 12) -> Text {
+  previous = group(leaves(before), 12, numbers())
+  regroup(leaves(after.sorted()), previous, limit, numbers())
+    .map(node => match node {
+      :item(item) => "{item.key}"
+      :group(inserted) => "{inserted.label}({inserted.children.size})"
+    })
+    .join(" ")
+}
+
+test "groups keep their ranges while they are healthy" {
+  expect changed(four_groups, four_groups) == "..100(7) 100..200(7) 200..300(7) 300..(7)"
+  expect changed(four_groups, span(-9, 3) + span(150, 153) + span(290, 310))
+    == "..100(12) 100..200(3) 200..300(10) 300..(10)"
+}
+
+test "a group that's too full splits, and its neighbors stay" {
+  expect changed(four_groups, four_groups + span(150, 156))
+    == "..100(7) 100..150(7) 150..200(6) 200..300(7) 300..(7)"
+}
+
+test "sparse neighbors merge" {
+  expect changed(four_groups, span(0, 7) + [100, 101, 200, 201] + span(300, 307))
+    == "..100(7) 100..300(4) 300..(7)"
+}
+
+test "between healthy neighbors, a group shrinks, gives way to its last item, and comes back" {
+  others = span(0, 7) + span(200, 207)
+  expect changed(four_groups, others + [100, 101]) == "..100(7) 100..200(2) 200..300(7)"
+  expect changed(four_groups, others + [100]) == "..100(7) 100 200..300(7)"
+  emptied = regroup(leaves(others), group(leaves(four_groups), 12, numbers()), 12, numbers())
+  expect emptied.size == 2
+  refilled = regroup(leaves((others + [150, 151]).sorted()), emptied, 12, numbers())
+  expect sketch(refilled).contains(" 100..200(150 151) ")
+}
+
+test "groups go only when one would be all that's left" {
+  expect changed(four_groups, [0, 1, 2, 100, 101, 102]) == "..100(3) 100..200(3)"
+  expect changed(four_groups, [0, 1, 100, 101]) == "0 1 100 101"
+  expect changed(four_groups, [0, 1, 2]) == "0 1 2"
+  expect changed(four_groups, []) == ""
+}
+
+test "a new limit applies to the previous groups" {
+  expect changed(four_groups, four_groups, 6) == "..5(5) 5..103(5) 103..202(6) 202..301(6) 301..(6)"
+  expect changed(four_groups, four_groups, 40) == four_groups.map(key => "{key}").join(" ")
+}
+
+fn folder(key: Int, keys: [Int]) -> Tree<Int, Int> {
+  Tree { key, value: 0, children: leaves(keys) }
+}
+
+test "each folder starts from its own previous groups" {
+  previous = group([folder(5, [1, 2, 11, 12]), folder(5, [1, 2, 21, 22])], 3, numbers())
+  keys = [1, 2, 30, 31]
+  expect sketch(
+    regroup([folder(4, keys), folder(5, keys), folder(5, keys)], previous, 3, numbers())
+  ) == "4[..30(1 2) 30..(30 31)] 5[..10(1 2) 10..(30 31)] 5[..20(1 2) 20..(30 31)]"
+}
+
+fn plain_label(_range: Range<Int>) -> Text { "more" }
+
+test "labels come from the style of this call" {
+  trees = leaves([1, 2, 11, 12])
+  style = Style { ..numbers(), label: plain_label }
+  expect sketch(regroup(trees, group(trees, 3, numbers()), 3, style)) == "more(1 2) more(11 12)"
+}
+
+fn empty_group(start: Int?, end: Int?, children: [Node<Int, Int>] = []) -> Node<Int, Int> {
+  :group(Group { label: "", range: Range { start, end }, children })
+}
+
+test "a previous grouping with impossible ranges is refused" {
+  previous: List<Node<Int, Int>> = match each(0..3) {
+    0 => [empty_group(5, 5)]
+    1 => [empty_group(0, 6), empty_group(5, none)]
+    else => [empty_group(0, 6, [empty_group(none, 3)])]
+  }
+
+  expect regroup(leaves([1]), previous, 3, numbers()) fails :damaged_previous
+}
+
+test "no previous grouping can break the rules" (previous: List<Node<Int, Int>>, keys: List<i8>) {
+  trees = leaves(groupable(keys.map(key => Int(key)), 3))
+  nodes = regroup(trees, previous, 3, numbers()) catch :damaged_previous { return }
+  expect_rules(nodes, 3)
+  expect ungroup(nodes) == trees
+}
+
+fn all_groups(nodes: [Node<Int, Int>]) -> List<Group<Int, Int>> {
+  var groups = List<Group<Int, Int>>()
+  for node in nodes {
+    if node is :group(inserted) { groups += all_groups(inserted.children) + [inserted] }
+  }
+
+  groups
+}
+
+fn has_key_in(node: Node<Int, Int>, range: Range<Int>) -> Bool {
+  match node {
+    :item(item) => is_in(item.key, range)
+    :group(inserted) => inserted.children.any(child => has_key_in(child, range))
+  }
+}
+
+// How many children a group with this range and this many levels below it would have now.
+fn children_now(nodes: [Node<Int, Int>], range: Range<Int>, levels: Int) -> Int {
+  nodes.sum(node => if not has_key_in(node, range) {
+    0
+  } else if node is :group(inserted) and depth(inserted.children) >= levels {
+    children_now(inserted.children, range, levels)
+  } else {
+    1
+  })
+}
+
+fn expect_stable(previous: [Node<Int, Int>], nodes: [Node<Int, Int>], limit: Int) {
+  ranges = Set.of(all_groups(nodes).map(inserted => inserted.range))
+  for known in all_groups(previous) {
+    if ranges.has(known.range) { continue }
+    size = children_now(nodes, known.range, depth(known.children))
+    is_all_that_is_left = ungroup(nodes).all(tree => is_in(tree.key, known.range))
+    expect size > limit or size < 2 or size * 4 < limit or is_all_that_is_left
+  }
+}
+
+fn expect_no_sparse_neighbors(nodes: [Node<Int, Int>], limit: Int) {
+  for at, node in nodes {
+    :group(inserted) = node else continue
+    expect_no_sparse_neighbors(inserted.children, limit)
+    if nodes.get(at + 1) is some(:group(next))
+        and depth(next.children) == depth(inserted.children) {
+      expect max(inserted.children.size, next.children.size) * 4 >= limit
+    }
+  }
+}
+
+type HistoryLimit = Int where 2 <= it <= 20
+
+test "through any history, the rules hold and healthy groups stay" (
+  seed: u64,
+  limit: HistoryLimit,
+) {
+  set_time_limit(120s)
+  var rng = random.new(seed), keys = List<Int>(), previous = List<Node<Int, Int>>()
+  for _ in 0..16 {
+    low = rng.below(1000)
+    width = 1 + rng.below(1 << rng.below(11))
+    if rng.below(2) == 0 {
+      keys += List.filled_by(rng.below(1 << rng.below(10)), _ => low + rng.below(width))
+    } else {
+      survival = rng.below(4)
+      keys.retain(key => (key - low).abs() > width or rng.below(8) < survival)
+    }
+
+    keys = groupable(keys, limit)
+    trees = leaves(keys)
+    nodes = regroup(trees, previous, limit, numbers())
+    expect_rules(nodes, limit)
+    expect ungroup(nodes) == trees
+    expect_stable(previous, nodes, limit)
+    expect_no_sparse_neighbors(nodes, limit)
+    expect regroup(trees, nodes, limit, numbers()) == nodes
+    previous = nodes
+  }
+}
+
+test "a folder that grows an item at a time stays shallow" {
+  (limit, levels) = each((2, 10), (3, 8), (10, 3))
+  direction = each(1, -1)
+  var nodes = List<Node<Int, Int>>()
+  for size in 1..=300 {
+    keys = span(0, size).map(key => key * direction).sorted()
+    nodes = regroup(leaves(keys), nodes, limit, numbers())
+  }
+
+  expect depth(nodes) <= levels
+}
