@@ -1,0 +1,70 @@
+import random
+import rangegroups { Node, Range, group }
+import rangegroups/names
+import ./helpers { SmallLimit, expect_rules, groupable, is_in, leaves }
+
+fn label(start: Text?, end: Text?) -> Text { names.style().label(Range { start, end }) }
+
+test label {
+  "Ma", "Mf"         => "Ma to Me"
+  "M", "N"           => "M"
+  "Mi", "N"          => "Mi to end of M"
+  "K", "Ma"          => "K to before Ma"
+  "Img_01", "Img_04" => "Img_01 to Img_03"
+  "Б", "Д"           => "Б to Г"
+  none, "D"          => "Up to C"
+  none, "A"          => "Before A"
+  "T", none          => "T onward"
+  none, none         => "All"
+}
+
+test "a key ignores case and accents" {
+  expect names.key(each("émile", "EMILE", "Émile")) == "Emile"
+  expect names.key("Straße") == "Strasse" and names.key("") == ""
+  expect names.key("हिंदी 한글") == "हिंदी 한글"
+}
+
+test "names break where they differ soonest" {
+  keys: List<Text> = ["Mabel", "Mary", "Mead", "Mei", "Meyer", "Nadia", "Noor", "Nuno"]
+  nodes = group(leaves(keys), 6, names.style())
+  expect nodes.map(node => if node is :group(it) { it.label } else { "" })
+    == ["Up to M", "N onward"]
+}
+
+test "a boundary falls between any two texts" (a: Text, b: Text) {
+  if a < b { expect a < names.style().boundary(a, b) <= b }
+}
+
+// Whether someone who reads the label would expect the key in its group.
+fn reads_as_having(label: Str, key: Str) -> Bool {
+  if label.strip_suffix(" onward") is some(start) { return key >= start }
+  if label.strip_prefix("Before ") is some(end) { return key < end }
+  if label.strip_prefix("Up to ") is some(last) { return key <= last or key.starts_with(last) }
+  (start, rest) = label.cut_text(" to ")
+  ending = rest else return key.starts_with(label)
+  if ending.strip_prefix("before ") is some(end) { return start <= key < end }
+  last = ending.trim_prefix("end of ")
+  start <= key and (key <= last or key.starts_with(last))
+}
+
+fn expect_true_labels(nodes: [Node<Text, Int>], keys: [Text]) {
+  for node in nodes {
+    :group(inserted) = node else continue
+    expect keys.all(key => reads_as_having(inserted.label, key) == is_in(key, inserted.range))
+    expect_true_labels(inserted.children, keys)
+  }
+}
+
+const letters: List<Text> = ["a", "b", "c", "z", "A", "B", "0", "1", "9", "_", " ", "é", "ê", "語"]
+
+fn random_name(edit rng: random.Rng) -> Text {
+  List.filled_by(rng.below(5), _ => letters[rng.below(letters.size)]).join("")
+}
+
+test "a label reads as having just the keys of its range" (seed: u64, limit: SmallLimit) {
+  var rng = random.new(seed)
+  keys = List.filled_by(120, _ => random_name(edit rng))
+  nodes = group(leaves(groupable(keys[..80], limit)), limit, names.style())
+  expect_rules(nodes, limit)
+  expect_true_labels(nodes, keys)
+}
