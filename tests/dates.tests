@@ -1,0 +1,64 @@
+import random
+import rangegroups { Node, Range, group }
+import time { Date }
+import rangegroups/dates { Dated }
+import ./helpers { SmallLimit, expect_rules, groupable, leaves }
+
+// Reads "2026-03-01" or "2026-03-01 name". An empty text is an open end.
+fn dated(text: Str) -> Dated? {
+  (date, name) = text.cut(' ')
+  Dated { date: try Date.parse(date), name: name else "" }
+}
+
+fn label(start: Str, end: Str) -> Text {
+  dates.style().label(Range { start: dated(start), end: dated(end) })
+}
+
+test label {
+  "2024-01-01", "2025-01-01"       => "2024"
+  "2021-01-01", "2025-01-01"       => "2021 to 2024"
+  "2026-03-01", "2026-04-01"       => "Mar 2026"
+  "2026-01-01", "2026-07-01"       => "Jan 2026 to Jun 2026"
+  "2024-02-10", "2024-03-01"       => "10 Feb 2024 to 29 Feb 2024"
+  "2026-03-03", "2026-03-04"       => "3 Mar 2026"
+  "2026-03-03", "2026-03-03 G"     => "3 Mar 2026: Up to F"
+  "2026-03-03 10", "2026-03-03 14" => "3 Mar 2026: 10 to 13"
+  "2026-03-03 G", "2026-03-04"     => "3 Mar 2026: G onward"
+  "2026-03-03 G", "2026-03-06"     => "3 Mar 2026 (G) to 5 Mar 2026"
+  "2026-03-01", "2026-03-06 G"     => "1 Mar 2026 to before 6 Mar 2026 (G)"
+  "", "2026-01-01"                 => "Up to 2025"
+  "", "2026-01-01 G"               => "Before 1 Jan 2026 (G)"
+  "", "0000-01-01"                 => "Before 0"
+  "9999-12-01", ""                 => "Dec 9999 onward"
+  "", ""                           => "All"
+}
+
+fn labels(nodes: [Node<Dated, Int>]) -> List<Text> {
+  nodes.filter_map(node => if node is :group(inserted) { copy inserted.label } else { none })
+}
+
+test "three years of days are grouped by year, and then by month" {
+  days = (try Date.of(2024, 1, 1)).through(try Date.of(2026, 12, 31))
+  nodes = group(leaves(days.map(date => Dated { date })), 31, dates.style())
+  expect labels(nodes) == ["Up to 2024", "2025", "2026 onward"]
+}
+
+test "a boundary falls between any two keys" (a: Dated, b: Dated) {
+  if a < b { expect a < dates.style().boundary(a, b) <= b }
+}
+
+test "crowded days keep the rules, and siblings have different labels" (
+  seed: u64,
+  limit: SmallLimit,
+) {
+  var rng = random.new(seed)
+  days = 1 + rng.below(1 << rng.below(12))
+  keys = List.filled_by(200, _ => Dated {
+    date: Date.from_day_number(20_450 + rng.below(days)),
+    name: rng.below(24).zero_pad(2),
+  })
+
+  nodes = group(leaves(groupable(keys, limit)), limit, dates.style())
+  expect_rules(nodes, limit)
+  expect Set.of(labels(nodes)).size == labels(nodes).size
+}
