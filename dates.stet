@@ -2,6 +2,7 @@
 
 pub module
 
+import json { Json }
 import time { Date }
 import ./names
 import ./rangegroups { Range, Style }
@@ -10,7 +11,7 @@ import ./rangegroups { Range, Style }
 // "14:05", a file's name, or empty.
 pub data Dated { date: Date, name: Text = "" }
 
-Dated is Ordered
+Dated is Ordered, Json
 
 // The longest period that ends at a break, and how natural that makes it.
 table Period | points: Int {

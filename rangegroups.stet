@@ -5,6 +5,7 @@ pub module
 
 part arrange
 
+import json { Json }
 import ./cuts
 
 // The most children that a node may show.
@@ -18,6 +19,9 @@ pub type Node<K, V> = item(Item<K, V>) | group(Group<K, V>)
 
 pub data Item<K, V> { key: K, value: V, children: List<Node<K, V>> }
 pub data Group<K, V> { label: Text, range: Range<K>, children: List<Node<K, V>> }
+
+// A grouping can be stored, to be the previous one in a later run.
+Node<K: Json, V: Json> is Json
 
 // The keys from `start` up to but not including `end`. A side that's none is open.
 pub data Range<K> { start: K? = none, end: K? = none }

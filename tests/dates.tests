@@ -1,3 +1,4 @@
+import json
 import random
 import rangegroups { Node, Range, group }
 import time { Date }
@@ -61,4 +62,10 @@ test "crowded days keep the rules, and siblings have different labels" (
   nodes = group(leaves(groupable(keys, limit)), limit, dates.style())
   expect_rules(nodes, limit)
   expect Set.of(labels(nodes)).size == labels(nodes).size
+}
+
+test "a grouping by date can be stored as JSON" {
+  keys = ["2025-12-30", "2025-12-31 a", "2026-01-01", "2026-01-02"].filter_map(text => dated(text))
+  nodes = group(leaves(keys), 3, dates.style())
+  expect json.decode<List<Node<Dated, Int>>>(json.encode_deep(nodes)) == nodes
 }

@@ -1,3 +1,4 @@
+import json
 import random
 import rangegroups { Group, Node, Range, Style, Tree, group, regroup, ungroup }
 import ./helpers { depth, expect_rules, groupable, is_in, leaves, numbers, sketch, span }
@@ -64,6 +65,14 @@ test "each folder starts from its own previous groups" {
   expect sketch(
     regroup([folder(4, keys), folder(5, keys), folder(5, keys)], previous, 3, numbers())
   ) == "4[..30(1 2) 30..(30 31)] 5[..10(1 2) 10..(30 31)] 5[..20(1 2) 20..(30 31)]"
+}
+
+test "a grouping that was stored as JSON can be the previous one" {
+  previous = group([folder(5, [1, 2, 11, 12])], 3, numbers())
+  stored = json.decode<List<Node<Int, Int>>>(json.encode_deep(previous))
+  expect stored == previous
+  expect sketch(regroup([folder(5, [1, 2, 30, 31])], stored, 3, numbers()))
+    == "5[..10(1 2) 10..(30 31)]"
 }
 
 fn plain_label(_range: Range<Int>) -> Text { "more" }
