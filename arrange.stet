@@ -17,8 +17,10 @@ fn arrange<K: Ordered + Copy + Owned, V: Copy + Owned>(
 ) -> List<Node<K, V>> {
   everything = Range<K> {}
   var nodes = refill(trees, previous, everything, rules)
-  while nodes.size == 1 and nodes[0] is :group(only) {
-    nodes = settle(only.children, height(only.children), everything, rules)
+  while nodes.size == 1 and edit nodes[0] is :group(only) {
+    children = replace(edit only.children, [])
+    level = height(children)
+    nodes = settle(children, level, everything, rules)
   }
 
   while nodes.size > rules.limit { nodes = pack(nodes, everything, rules) }
