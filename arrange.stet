@@ -43,7 +43,7 @@ fn refill<K: Ordered + Copy + Owned, V: Copy + Owned>(
     nodes.append(to_items(trees[done..start], previous, rules))
     children = refill(trees[start..end], known.children, known.range, rules)
     if cuts.min_size(rules.limit) <= children.size <= rules.limit {
-      nodes.append(enclose(children, known.range, rules.style))
+      nodes.append(enclose(children, known.range, rules))
     } else {
       nodes.append(children)
     }
@@ -125,7 +125,7 @@ fn gather<K: Ordered + Copy + Owned, V: Copy + Owned>(
   if nodes.size > rules.limit {
     pack(nodes, stretch, rules)
   } else {
-    enclose(nodes, stretch, rules.style)
+    enclose(nodes, stretch, rules)
   }
 }
 
@@ -146,22 +146,20 @@ fn pack<K: Ordered + Copy + Owned, V: Copy + Owned>(
   rules: Rules<K>,
 ) -> List<Node<K, V>> {
   ratings = List.filled_by(nodes.size - 1, i => rate_gap(nodes[i], nodes[i + 1], rules.style))
-
-  // Pieces come off the end, so that no node is moved twice.
-  var rest = take nodes, packed = List<Node<K, V>>(), end = copy bounds.end
-  for cut in reverse cuts.choose(ratings, rules.limit) {
-    if cut == rest.size { continue }
-    start = if cut == 0 {
-      bounds.start
-    } else {
-      some(boundary(rest[cut - 1], rest[cut], rules.style))
+  places = cuts.choose(ratings, rules.limit)
+  var packed = List<Node<K, V>>(), piece = List<Node<K, V>>(), start = copy bounds.start, next = 1
+  for at, node in take nodes {
+    if at == places[next] {
+      end = boundary(piece[piece.size - 1], node, rules.style)
+      packed.append(enclose(replace(edit piece, []), Range { start, end }, rules))
+      start = end
+      next += 1
     }
 
-    packed.append(enclose(rest.split_off(cut), Range { start, end }, rules.style))
-    end = start
+    piece.push(node)
   }
 
-  packed.reverse()
+  packed.append(enclose(piece, Range { start, end: bounds.end }, rules))
   packed
 }
 
@@ -169,10 +167,12 @@ fn pack<K: Ordered + Copy + Owned, V: Copy + Owned>(
 fn enclose<K: Copy + Owned, V: Copy + Owned>(
   take nodes: List<Node<K, V>>,
   range: Range<K>,
-  style: Style<K>,
+  rules: Rules<K>,
 ) -> List<Node<K, V>> {
+  require nodes.size <= rules.limit
+
   if nodes.size < 2 { return nodes }
-  [:group(Group { label: style.label(range), range, children: nodes })]
+  [:group(Group { label: rules.style.label(range), range, children: nodes })]
 }
 
 // Returns none between equal keys, which have to stay together.
