@@ -15,6 +15,8 @@ fn arrange<K: Ordered + Copy + Owned, V: Copy + Owned>(
   previous: [Node<K, V>],
   rules: Rules<K>,
 ) -> List<Node<K, V>> {
+  claim result.size <= rules.limit and all_fit(result, rules.limit)
+
   everything = Range<K> {}
   var nodes = refill(trees, previous, everything, rules)
   while nodes.size == 1 and edit nodes[0] is :group(only) {
@@ -35,6 +37,8 @@ fn refill<K: Ordered + Copy + Owned, V: Copy + Owned>(
   bounds: Range<K>,
   rules: Rules<K>,
 ) -> List<Node<K, V>> {
+  claim all_fit(result, rules.limit)
+
   var nodes = List<Node<K, V>>(), done = 0
   for node in previous {
     :group(known) = node else continue
@@ -66,6 +70,8 @@ fn to_items<K: Ordered + Copy + Owned, V: Copy + Owned>(
   previous: [Node<K, V>],
   rules: Rules<K>,
 ) -> List<Node<K, V>> {
+  claim all_fit(result, rules.limit)
+
   var nodes = List<Node<K, V>>()
   for at, tree in trees {
     children = if tree.children.is_empty() {
@@ -90,6 +96,9 @@ fn settle<K: Ordered + Copy + Owned, V: Copy + Owned>(
   bounds: Range<K>,
   rules: Rules<K>,
 ) -> List<Node<K, V>> {
+  proved require all_fit(nodes, rules.limit)
+  claim all_fit(result, rules.limit)
+
   if level == 0 { return nodes }
   var settled = List<Node<K, V>>(), loose = List<Node<K, V>>(), start = copy bounds.start
   for node in take nodes {
@@ -120,6 +129,9 @@ fn gather<K: Ordered + Copy + Owned, V: Copy + Owned>(
   stretch: Range<K>,
   rules: Rules<K>,
 ) -> List<Node<K, V>> {
+  proved require all_fit(loose, rules.limit)
+  claim all_fit(result, rules.limit)
+
   if loose.is_empty() { return loose }
   nodes = settle(loose, level - 1, stretch, rules)
   if nodes.size > rules.limit {
@@ -145,6 +157,9 @@ fn pack<K: Ordered + Copy + Owned, V: Copy + Owned>(
   bounds: Range<K>,
   rules: Rules<K>,
 ) -> List<Node<K, V>> {
+  proved require all_fit(nodes, rules.limit)
+  claim all_fit(result, rules.limit)
+
   ratings = List.filled_by(nodes.size - 1, i => rate_gap(nodes[i], nodes[i + 1], rules.style))
   places = cuts.choose(ratings, rules.limit)
   var packed = List<Node<K, V>>(), piece = List<Node<K, V>>(), start = copy bounds.start, next = 1

@@ -3,7 +3,7 @@
 
 pub module
 
-part arrange
+part arrange, rules
 
 import json { Json }
 import ./cuts
@@ -80,6 +80,8 @@ pub fn group<K: Ordered + Copy + Owned, V: Copy + Owned>(
   limit: Limit,
   style: Style<K>,
 ) -> List<Node<K, V>> fails Problem {
+  claim if succeeds { result.size <= limit and all_fit(result, limit) }
+
   regroup(trees, List<Node<K, V>>(), limit, style)
 }
 
@@ -91,6 +93,8 @@ pub fn regroup<K: Ordered + Copy + Owned, V: Copy + Owned>(
   limit: Limit,
   style: Style<K>,
 ) -> List<Node<K, V>> fails Problem {
+  claim if succeeds { result.size <= limit and all_fit(result, limit) }
+
   var path = List<Int>()
   check_trees(trees, limit, edit path)
   if not ranges_nest(previous, Range<K> {}) { fail :damaged_previous }
