@@ -16,10 +16,13 @@ fn arrange<K: Ordered + Copy + Owned, V: Copy + Owned>(
   rules: Rules<K>,
 ) -> List<Node<K, V>> {
   claim result.size <= rules.limit and all_fit(result, rules.limit)
+  claim identical(without_groups(result), shapes_of(trees))
 
   everything = Range<K> {}
   var nodes = refill(trees, previous, everything, rules)
   while nodes.size == 1 and edit nodes[0] is :group(only) {
+    invariant identical(without_groups(nodes), shapes_of(trees))
+
     children = replace(edit only.children, [])
     level = height(children)
     nodes = settle(children, level, everything, rules)
@@ -38,9 +41,12 @@ fn refill<K: Ordered + Copy + Owned, V: Copy + Owned>(
   rules: Rules<K>,
 ) -> List<Node<K, V>> {
   claim all_fit(result, rules.limit)
+  claim identical(without_groups(result), shapes_of(trees))
 
   var nodes = List<Node<K, V>>(), done = 0
   for node in previous {
+    invariant 0 <= done <= trees.size and identical(without_groups(nodes), shapes_of(trees[..done]))
+
     :group(known) = node else continue
     start = if known.range.start is some(key) { count_below(trees, key) } else { 0 }
     end = if known.range.end is some(key) { count_below(trees, key) } else { trees.size }
@@ -71,9 +77,12 @@ fn to_items<K: Ordered + Copy + Owned, V: Copy + Owned>(
   rules: Rules<K>,
 ) -> List<Node<K, V>> {
   claim all_fit(result, rules.limit)
+  claim identical(without_groups(result), shapes_of(trees))
 
   var nodes = List<Node<K, V>>()
   for at, tree in trees {
+    invariant identical(without_groups(nodes), shapes_of(trees[..at]))
+
     children = if tree.children.is_empty() {
       List<Node<K, V>>()
     } else if find(previous, tree.key).get(at - count_below(trees, tree.key)) is some(known) {
@@ -98,10 +107,16 @@ fn settle<K: Ordered + Copy + Owned, V: Copy + Owned>(
 ) -> List<Node<K, V>> {
   proved require all_fit(nodes, rules.limit)
   claim all_fit(result, rules.limit)
+  claim identical(without_groups(result), without_groups(old nodes))
 
   if level == 0 { return nodes }
   var settled = List<Node<K, V>>(), loose = List<Node<K, V>>(), start = copy bounds.start
-  for node in take nodes {
+  for at, node in take nodes {
+    invariant identical(
+      without_groups(settled) + without_groups(loose),
+      without_groups((old nodes)[..at]),
+    )
+
     match take node {
       :group(inserted) => if height(inserted.children) + 1 < level {
         loose.push(:group(inserted))
@@ -131,6 +146,7 @@ fn gather<K: Ordered + Copy + Owned, V: Copy + Owned>(
 ) -> List<Node<K, V>> {
   proved require all_fit(loose, rules.limit)
   claim all_fit(result, rules.limit)
+  claim identical(without_groups(result), without_groups(old loose))
 
   if loose.is_empty() { return loose }
   nodes = settle(loose, level - 1, stretch, rules)
@@ -159,11 +175,17 @@ fn pack<K: Ordered + Copy + Owned, V: Copy + Owned>(
 ) -> List<Node<K, V>> {
   proved require all_fit(nodes, rules.limit)
   claim all_fit(result, rules.limit)
+  claim identical(without_groups(result), without_groups(old nodes))
 
   ratings = List.filled_by(nodes.size - 1, i => rate_gap(nodes[i], nodes[i + 1], rules.style))
   places = cuts.choose(ratings, rules.limit)
   var packed = List<Node<K, V>>(), piece = List<Node<K, V>>(), start = copy bounds.start, next = 1
   for at, node in take nodes {
+    invariant identical(
+      without_groups(packed) + without_groups(piece),
+      without_groups((old nodes)[..at]),
+    )
+
     if at == places[next] {
       end = boundary(piece[piece.size - 1], node, rules.style)
       packed.append(enclose(replace(edit piece, []), Range { start, end }, rules))

@@ -81,6 +81,7 @@ pub fn group<K: Ordered + Copy + Owned, V: Copy + Owned>(
   style: Style<K>,
 ) -> List<Node<K, V>> fails Problem {
   claim if succeeds { result.size <= limit and all_fit(result, limit) }
+  claim if succeeds { identical(without_groups(result), shapes_of(trees)) }
 
   regroup(trees, List<Node<K, V>>(), limit, style)
 }
@@ -94,6 +95,7 @@ pub fn regroup<K: Ordered + Copy + Owned, V: Copy + Owned>(
   style: Style<K>,
 ) -> List<Node<K, V>> fails Problem {
   claim if succeeds { result.size <= limit and all_fit(result, limit) }
+  claim if succeeds { identical(without_groups(result), shapes_of(trees)) }
 
   var path = List<Int>()
   check_trees(trees, limit, edit path)
@@ -103,6 +105,8 @@ pub fn regroup<K: Ordered + Copy + Owned, V: Copy + Owned>(
 
 // Takes the groups out again.
 pub fn ungroup<K: Copy + Owned, V: Copy + Owned>(nodes: [Node<K, V>]) -> List<Tree<K, V>> {
+  claim identical(shapes_of(result), without_groups(nodes))
+
   nodes.flat_map(node => match node {
     :item(item) =>
       [Tree { key: item.key, value: item.value, children: ungroup(item.children) }].list()
