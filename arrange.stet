@@ -15,8 +15,10 @@ fn arrange<K: Ordered + Copy + Owned, V: Copy + Owned>(
   previous: [Node<K, V>],
   rules: Rules<K>,
 ) -> List<Node<K, V>> {
+  proved require are_sorted(trees), nests(previous, Range<K> {})
   claim result.size <= rules.limit and all_fit(result, rules.limit)
   claim identical(without_groups(result), shapes_of(trees))
+  claim is_row(result, Range<K> {})
 
   everything = Range<K> {}
   var nodes = refill(trees, previous, everything, rules)
@@ -40,17 +42,31 @@ fn refill<K: Ordered + Copy + Owned, V: Copy + Owned>(
   bounds: Range<K>,
   rules: Rules<K>,
 ) -> List<Node<K, V>> {
+  proved require are_sorted(trees), nests(previous, bounds), trees.all(tree => bounds.has(tree.key))
   claim all_fit(result, rules.limit)
   claim identical(without_groups(result), shapes_of(trees))
+  claim is_row(result, bounds)
 
   var nodes = List<Node<K, V>>(), done = 0
-  for node in previous {
+  for at, node in previous {
+    invariant is_row(nodes, bounds)
+    invariant every earlier in nodes, tree in trees[done..] {
+      ends_by(earlier, tree.key) or (earlier is :item(item) and item.key == tree.key)
+    }
+
+    invariant every later in previous[at..] {
+      if later is :group(_) {
+        every earlier in nodes { precedes(earlier, later) }
+      }
+    }
+
     invariant 0 <= done <= trees.size and identical(without_groups(nodes), shapes_of(trees[..done]))
 
     :group(known) = node else continue
     start = if known.range.start is some(key) { count_below(trees, key) } else { 0 }
     end = if known.range.end is some(key) { count_below(trees, key) } else { trees.size }
     nodes.append(to_items(trees[done..start], previous, rules))
+    prove identical(without_groups(nodes), shapes_of(trees[..start]))
     children = refill(trees[start..end], known.children, known.range, rules)
     if cuts.min_size(rules.limit) <= children.size <= rules.limit {
       nodes.append(enclose(children, known.range, rules))
@@ -58,6 +74,7 @@ fn refill<K: Ordered + Copy + Owned, V: Copy + Owned>(
       nodes.append(children)
     }
 
+    prove identical(without_groups(nodes), shapes_of(trees[..start]) + shapes_of(trees[start..end]))
     done = end
   }
 
@@ -66,6 +83,11 @@ fn refill<K: Ordered + Copy + Owned, V: Copy + Owned>(
 }
 
 fn count_below<K: Ordered, V>(trees: [Tree<K, V>], key: K) -> Int {
+  claim 0 <= result <= trees.size
+  claim if are_sorted(trees) {
+    every at, tree in trees { (at < result) == (tree.key < key) }
+  }
+
   trees.partition_point(tree => tree.key < key)
 }
 
@@ -76,8 +98,13 @@ fn to_items<K: Ordered + Copy + Owned, V: Copy + Owned>(
   previous: [Node<K, V>],
   rules: Rules<K>,
 ) -> List<Node<K, V>> {
+  proved require are_sorted(trees), nests(previous, Range<K> {})
   claim all_fit(result, rules.limit)
   claim identical(without_groups(result), shapes_of(trees))
+  claim result.size == trees.size
+  claim every at, node in result {
+    is_sound(node) and node is :item(item) and item.key == trees[at].key
+  }
 
   var nodes = List<Node<K, V>>()
   for at, tree in trees {
@@ -106,8 +133,10 @@ fn settle<K: Ordered + Copy + Owned, V: Copy + Owned>(
   rules: Rules<K>,
 ) -> List<Node<K, V>> {
   proved require all_fit(nodes, rules.limit)
+  proved require is_row(nodes, bounds)
   claim all_fit(result, rules.limit)
   claim identical(without_groups(result), without_groups(old nodes))
+  claim is_row(result, bounds)
 
   if level == 0 { return nodes }
   var settled = List<Node<K, V>>(), loose = List<Node<K, V>>(), start = copy bounds.start
@@ -116,6 +145,12 @@ fn settle<K: Ordered + Copy + Owned, V: Copy + Owned>(
       without_groups(settled) + without_groups(loose),
       without_groups((old nodes)[..at]),
     )
+
+    invariant is_row(settled, bounds) and is_row(loose, Range { start, end: bounds.end })
+    invariant can_resume(settled, start, bounds) or (loose.is_empty() and at == (old nodes).size)
+    invariant every later in (old nodes)[at..] {
+      starts_from(later, start) and every earlier in loose { precedes(earlier, later) }
+    }
 
     match take node {
       :group(inserted) => if height(inserted.children) + 1 < level {
@@ -145,8 +180,11 @@ fn gather<K: Ordered + Copy + Owned, V: Copy + Owned>(
   rules: Rules<K>,
 ) -> List<Node<K, V>> {
   proved require all_fit(loose, rules.limit)
+  proved require is_row(loose, stretch)
   claim all_fit(result, rules.limit)
   claim identical(without_groups(result), without_groups(old loose))
+  claim is_row(result, stretch)
+  claim if (old loose).is_empty() { result.is_empty() }
 
   if loose.is_empty() { return loose }
   nodes = settle(loose, level - 1, stretch, rules)
@@ -174,8 +212,10 @@ fn pack<K: Ordered + Copy + Owned, V: Copy + Owned>(
   rules: Rules<K>,
 ) -> List<Node<K, V>> {
   proved require all_fit(nodes, rules.limit)
+  proved require is_row(nodes, bounds)
   claim all_fit(result, rules.limit)
   claim identical(without_groups(result), without_groups(old nodes))
+  claim is_row(result, bounds)
 
   ratings = List.filled_by(nodes.size - 1, i => rate_gap(nodes[i], nodes[i + 1], rules.style))
   places = cuts.choose(ratings, rules.limit)
@@ -186,9 +226,20 @@ fn pack<K: Ordered + Copy + Owned, V: Copy + Owned>(
       without_groups((old nodes)[..at]),
     )
 
+    invariant is_row(packed, bounds) and can_resume(packed, start, bounds)
+    invariant piece.size <= at and identical(piece, (old nodes)[at - piece.size..at])
+    invariant every later in (old nodes)[at - piece.size..] { starts_from(later, start) }
+
     if at == places[next] {
       end = boundary(piece[piece.size - 1], node, rules.style)
-      packed.append(enclose(replace(edit piece, []), Range { start, end }, rules))
+      proof row_splits(old nodes, bounds, at, end)
+      range = Range { start, end }
+      prove is_row(piece, range)
+      prove is_sound(piece[0]) and has_room(range)
+      enclosed = enclose(replace(edit piece, []), range, rules)
+      proof resumes_after(packed, enclosed, range, bounds)
+      proof rows_join(packed, enclosed, range, bounds)
+      packed.append(enclosed)
       start = end
       next += 1
     }
@@ -196,17 +247,21 @@ fn pack<K: Ordered + Copy + Owned, V: Copy + Owned>(
     piece.push(node)
   }
 
+  prove is_row(piece, Range { start, end: bounds.end })
   packed.append(enclose(piece, Range { start, end: bounds.end }, rules))
   packed
 }
 
 // Makes a group of the nodes, unless there are fewer than two, when it would be a wasted click.
-fn enclose<K: Copy + Owned, V: Copy + Owned>(
+fn enclose<K: Ordered + Copy + Owned, V: Copy + Owned>(
   take nodes: List<Node<K, V>>,
   range: Range<K>,
   rules: Rules<K>,
 ) -> List<Node<K, V>> {
   require nodes.size <= rules.limit
+  claim identical(without_groups(result), without_groups(old nodes))
+  claim if all_fit(old nodes, rules.limit) { all_fit(result, rules.limit) }
+  claim if is_row(old nodes, range) { is_row(result, range) }
 
   if nodes.size < 2 { return nodes }
   [:group(Group { label: rules.style.label(range), range, children: nodes })]
@@ -225,6 +280,8 @@ fn boundary<K: Ordered + Copy + Owned, V>(
   right: Node<K, V>,
   style: Style<K>,
 ) -> K {
+  claim if precedes(left, right) { ends_by(left, result) and starts_from(right, result) }
+
   match (left, right) {
     (_, :group(after)) => after.range.start else panic("only a first group has an open start")
     (:group(before), _) => before.range.end else panic("only a last group has an open end")

@@ -3,7 +3,7 @@
 
 pub module
 
-part arrange, rules
+part arrange, rules, proofs/lemmas
 
 import json { Json }
 import ./cuts
@@ -82,6 +82,7 @@ pub fn group<K: Ordered + Copy + Owned, V: Copy + Owned>(
 ) -> List<Node<K, V>> fails Problem {
   claim if succeeds { result.size <= limit and all_fit(result, limit) }
   claim if succeeds { identical(without_groups(result), shapes_of(trees)) }
+  claim if succeeds { is_row(result, Range<K> {}) }
 
   regroup(trees, List<Node<K, V>>(), limit, style)
 }
@@ -96,6 +97,7 @@ pub fn regroup<K: Ordered + Copy + Owned, V: Copy + Owned>(
 ) -> List<Node<K, V>> fails Problem {
   claim if succeeds { result.size <= limit and all_fit(result, limit) }
   claim if succeeds { identical(without_groups(result), shapes_of(trees)) }
+  claim if succeeds { is_row(result, Range<K> {}) }
 
   var path = List<Int>()
   check_trees(trees, limit, edit path)
@@ -126,6 +128,9 @@ pub fn group_for<K: Ordered, V>(nodes: [Node<K, V>], key: K) -> read Group<K, V>
 // Returns the items among these siblings that have the key, however deep in groups they are.
 pub fn find<K: Ordered, V>(nodes: [Node<K, V>], key: K) -> List<read Item<K, V>> {
   from nodes
+  claim if nests(nodes, Range<K> {}) {
+    every item in result { nests(item.children, Range<K> {}) }
+  }
 
   if group_for(nodes, key) is some(inserted) { return find(inserted.children, key) }
   var found = List<read Item<K, V>>()
@@ -149,6 +154,8 @@ fn position_of<K: Ordered, V>(nodes: [Node<K, V>], key: K) -> Int {
 // `path` leads to the parent of `trees`.
 fn check_trees<K: Ordered, V>(trees: [Tree<K, V>], limit: Limit, edit path: List<Int>)
     fails Problem {
+  claim if succeeds { are_sorted(trees) }
+
   for at, tree in trees {
     path.push(at)
     if at > 0 and tree.key < trees[at - 1].key { fail :unsorted(path) }
@@ -160,8 +167,19 @@ fn check_trees<K: Ordered, V>(trees: [Tree<K, V>], limit: Limit, edit path: List
 
 // A previous grouping may have been stored or built by hand, and its ranges go into the new one.
 fn ranges_nest<K: Ordered, V>(nodes: [Node<K, V>], bounds: Range<K>) -> Bool {
+  claim if result { nests(nodes, bounds) }
+
   var earlier: read Range<K>? = none
-  for node in nodes {
+  for at, node in nodes {
+    invariant nests(nodes[..at], bounds)
+    invariant every done in nodes[..at] {
+      if done is :group(known) {
+        earlier is some(last) and (known.range == last or known.range.is_before(last))
+      }
+    }
+
+    invariant if earlier is some(last) { has_room(last) }
+
     match node {
       :item(item) => if not ranges_nest(item.children, Range<K> {}) { return false }
       :group(inserted) => {

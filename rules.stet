@@ -1,4 +1,4 @@
-// The words in which the package's claims are written.
+// The words in which the package's claims are written, and the laws that follow from them.
 
 part of rangegroups
 
@@ -44,6 +44,48 @@ pub spec fn items_of<K, V>(node: Node<K, V>) -> [Shape<K, V>] {
   }
 }
 
+// These siblings are within the range and in order, with no overlap, and so are all those below.
+pub spec fn is_row<K: Ordered, V>(nodes: [Node<K, V>], range: Range<K>) -> Bool {
+  (every node in nodes {
+    is_sound(node) and starts_from(node, range.start) and ends_by(node, range.end)
+  }) and every i in 0..nodes.size, j in i + 1..nodes.size { precedes(nodes[i], nodes[j]) }
+}
+
+pub spec fn is_sound<K: Ordered, V>(node: Node<K, V>) -> Bool {
+  match node {
+    :item(item) => is_row(item.children, Range<K> {})
+    :group(inserted) => has_room(inserted.range) and is_row(inserted.children, inserted.range)
+  }
+}
+
+pub spec fn has_room<K: Ordered>(range: Range<K>) -> Bool {
+  if range.start is some(start) and range.end is some(end) { start < end } else { true }
+}
+
+pub spec fn starts_from<K: Ordered, V>(node: Node<K, V>, bound: K?) -> Bool {
+  low = bound else return true
+  match node {
+    :item(item) => low <= item.key
+    :group(inserted) => inserted.range.start is some(start) and low <= start
+  }
+}
+
+pub spec fn ends_by<K: Ordered, V>(node: Node<K, V>, bound: K?) -> Bool {
+  high = bound else return true
+  match node {
+    :item(item) => item.key < high
+    :group(inserted) => inserted.range.end is some(end) and end <= high
+  }
+}
+
+pub spec fn precedes<K: Ordered, V>(first: Node<K, V>, second: Node<K, V>) -> Bool {
+  match (first, second) {
+    (:item(a), :item(b)) => a.key <= b.key
+    (:item(a), :group(b)) => b.range.start is some(start) and a.key < start
+    (:group(a), _) => a.range.end is not none and starts_from(second, a.range.end)
+  }
+}
+
 // Taking out the groups gives back the very tree that went in.
 pub proof fn ungroup_undoes_regroup<K: Ordered + Copy + Owned, V: Copy + Owned>(
   trees: [Tree<K, V>],
@@ -56,12 +98,15 @@ pub proof fn ungroup_undoes_regroup<K: Ordered + Copy + Owned, V: Copy + Owned>(
   if regroup(trees, previous, limit, style) returns nodes { same_shapes(ungroup(nodes), trees) }
 }
 
-proof fn same_shapes<K, V>(first: [Tree<K, V>], second: [Tree<K, V>]) {
-  require identical(shapes_of(first), shapes_of(second))
-  claim identical(first, second)
-
-  prove every i in 0..first.size { identical(first[i], second[i]) } by {
-    prove identical(shapes_of(first)[i], shapes_of(second)[i])
-    same_shapes(first[i].children, second[i].children)
+// If a key is in a group's range, it's in no sibling's range, and no sibling item has it.
+pub proof fn key_leads_one_way<K: Ordered, V>(nodes: [Node<K, V>], range: Range<K>, key: K) {
+  require is_row(nodes, range)
+  claim every i in 0..nodes.size, j in 0..nodes.size {
+    if i != j and nodes[i] is :group(inserted) and inserted.range.has(key) {
+      match nodes[j] {
+        :item(item) => item.key != key
+        :group(other) => not other.range.has(key)
+      }
+    }
   }
 }

@@ -1,0 +1,73 @@
+// Facts that the package's proofs need, and its users don't.
+
+part of rangegroups
+
+spec fn are_sorted<K: Ordered, V>(trees: [Tree<K, V>]) -> Bool {
+  (every tree in trees { are_sorted(tree.children) })
+    and every i in 0..trees.size, j in i + 1..trees.size { trees[i].key <= trees[j].key }
+}
+
+// What a previous grouping has to meet. It says nothing of the items' keys.
+spec fn nests<K: Ordered, V>(nodes: [Node<K, V>], range: Range<K>) -> Bool {
+  (every node in nodes {
+    match node {
+      :item(item) => nests(item.children, Range<K> {})
+      :group(inserted) => has_room(inserted.range)
+        and starts_from(node, range.start)
+        and ends_by(node, range.end)
+        and nests(inserted.children, inserted.range)
+    }
+  })
+    and every i in 0..nodes.size, j in i + 1..nodes.size {
+      if nodes[i] is :group(_) and nodes[j] is :group(_) { precedes(nodes[i], nodes[j]) }
+    }
+}
+
+proof fn same_shapes<K, V>(first: [Tree<K, V>], second: [Tree<K, V>]) {
+  require identical(shapes_of(first), shapes_of(second))
+  claim identical(first, second)
+
+  prove every i in 0..first.size { identical(first[i], second[i]) } by {
+    prove identical(shapes_of(first)[i], shapes_of(second)[i])
+    same_shapes(first[i].children, second[i].children)
+  }
+}
+
+// Whether nodes that start from `start` can follow those that are done, and stay within `bounds`.
+spec fn can_resume<K: Ordered, V>(done: [Node<K, V>], start: K?, bounds: Range<K>) -> Bool {
+  (if bounds.start is some(low) { start is some(key) and low <= key } else { true })
+    and every node in done { start is not none and ends_by(node, start) }
+}
+
+proof fn rows_join<K: Ordered, V>(
+  done: [Node<K, V>],
+  more: [Node<K, V>],
+  stretch: Range<K>,
+  bounds: Range<K>,
+) {
+  require is_row(done, bounds), is_row(more, stretch)
+  require more.is_empty() or can_resume(done, stretch.start, bounds)
+  require every node in more { ends_by(node, bounds.end) }
+
+  about is_row(done + more, bounds), is_row(more, stretch)
+  claim is_row(done + more, bounds)
+}
+
+// A key that separates two neighbors separates the whole row.
+proof fn row_splits<K: Ordered, V>(nodes: [Node<K, V>], bounds: Range<K>, at: Int, key: K) {
+  require is_row(nodes, bounds), 0 < at < nodes.size
+  require ends_by(nodes[at - 1], key), starts_from(nodes[at], key)
+  claim every earlier in nodes[..at] { ends_by(earlier, key) }
+  claim every later in nodes[at..] { starts_from(later, key) }
+}
+
+proof fn resumes_after<K: Ordered, V>(
+  done: [Node<K, V>],
+  more: [Node<K, V>],
+  stretch: Range<K>,
+  bounds: Range<K>,
+) {
+  require can_resume(done, stretch.start, bounds), is_row(more, stretch)
+  require has_room(stretch), stretch.end is not none
+  claim can_resume(done + more, stretch.end, bounds)
+}
