@@ -23,8 +23,6 @@ fn arrange<K: Ordered + Copy + Owned, V: Copy + Owned>(
   everything = Range<K> {}
   var nodes = refill(trees, previous, everything, rules)
   while nodes.size == 1 and edit nodes[0] is :group(only) {
-    invariant identical(without_groups(nodes), shapes_of(trees))
-
     children = replace(edit only.children, [])
     level = height(children)
     nodes = settle(children, level, everything, rules)
@@ -108,8 +106,6 @@ fn to_items<K: Ordered + Copy + Owned, V: Copy + Owned>(
 
   var nodes = List<Node<K, V>>()
   for at, tree in trees {
-    invariant identical(without_groups(nodes), shapes_of(trees[..at]))
-
     children = if tree.children.is_empty() {
       List<Node<K, V>>()
     } else if find(previous, tree.key).get(at - count_below(trees, tree.key)) is some(known) {

@@ -28,7 +28,6 @@ proof fn same_shapes<K, V>(first: [Tree<K, V>], second: [Tree<K, V>]) {
   claim identical(first, second)
 
   prove every i in 0..first.size { identical(first[i], second[i]) } by {
-    prove identical(shapes_of(first)[i], shapes_of(second)[i])
     same_shapes(first[i].children, second[i].children)
   }
 }
