@@ -66,7 +66,7 @@ pub type Problem =
 Problem is Shown {
   fn text(self) -> Text {
     match self {
-      :unsorted(path) => "the item at {path} has a lower key than the one before it"
+      :unsorted(path) => "the item at {path} is out of order"
       :too_many_equal_keys(path) =>
         "the item at {path} is over the limit for siblings with one key, which can't be split up"
       :damaged_previous => "the previous grouping has ranges that are empty, overlap or don't nest"
@@ -158,7 +158,9 @@ fn check_trees<K: Ordered, V>(trees: [Tree<K, V>], limit: Limit, edit path: List
 
   for at, tree in trees {
     path.push(at)
-    if at > 0 and tree.key < trees[at - 1].key { fail :unsorted(path) }
+
+    // Written this way round, the test also refuses a NaN, which has no place in the order.
+    if not (trees[max(0, at - 1)].key <= tree.key) { fail :unsorted(path) }
     if at >= limit and tree.key == trees[at - limit].key { fail :too_many_equal_keys(path) }
     check_trees(tree.children, limit, edit path)
     _ = path.pop()

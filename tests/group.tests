@@ -1,5 +1,5 @@
 import random
-import rangegroups { Style, Tree, group, ungroup }
+import rangegroups { Range, Style, Tree, group, ungroup }
 import sim
 import tasks
 import ./helpers { SmallLimit, depth, expect_rules, groupable, leaves, numbers, sketch, span }
@@ -35,7 +35,16 @@ test "a tree that can't be grouped is refused, with the place" {
   expect grouped([1, 2, 2, 2], 2) fails :too_many_equal_keys([3])
   trees = [Tree { key: 1, value: 0 }, Tree { key: 2, value: 0, children: leaves([5, 4]) }]
   message = sketch(group(trees, 5, numbers())) catch problem { "{problem}" }
-  expect message == "the item at [1, 1] has a lower key than the one before it"
+  expect message == "the item at [1, 1] is out of order"
+}
+
+fn no_preference(_before: F64, _after: F64) -> Int { 0 }
+fn second_of(_before: F64, after: F64) -> F64 { after }
+fn no_label(_range: Range<F64>) -> Text { "" }
+
+test "a NaN is out of order" {
+  style = Style { rate: no_preference, boundary: second_of, label: no_label }
+  expect group(leaves([2.0, 0.0 / 0.0, 1.0]), 2, style) fails :unsorted([1])
 }
 
 fn first_of(before: Int, _after: Int) -> Int { before }
