@@ -21,6 +21,8 @@ fn arrange<K: Ordered + Copy + Owned, V: Copy + Owned>(
   claim is_row(result, Range<K> {})
 
   everything = Range<K> {}
+
+  // allow(may-not-terminate): each call goes one level down the user's tree or the previous groups.
   var nodes = refill(trees, previous, everything, rules)
   while nodes.size == 1 and edit nodes[0] is :group(only) {
     children = replace(edit only.children, [])
@@ -155,6 +157,8 @@ fn settle<K: Ordered + Copy + Owned, V: Copy + Owned>(
         loose.append(take inserted.children)
       } else {
         stretch = Range { start, end: inserted.range.start }
+
+        // allow(may-not-terminate): gather settles its nodes one level lower.
         settled.append(gather(replace(edit loose, []), level, stretch, rules))
         start = inserted.range.end
         settled.push(:group(inserted))
