@@ -3,6 +3,7 @@ import random
 import rangegroups { Node, Range, group }
 import time { Date }
 import rangegroups/dates { Dated }
+import rangegroups/names
 import ./helpers { SmallLimit, expect_rules, groupable, leaves }
 
 // Reads "2026-03-01" or "2026-03-01 name". An empty text is an open end.
@@ -46,6 +47,51 @@ test "three years of days are grouped by year, and then by month" {
 
 test "a boundary falls between any two keys" (a: Dated, b: Dated) {
   if a < b { expect a < dates.style().boundary(a, b) <= b }
+}
+
+fn boundary(before: Str, after: Str) -> Text? {
+  (first, second) = (try dated(before), try dated(after))
+  if first >= second { return none }
+  key = dates.style().boundary(first, second)
+  copy "{key.date} {key.name}".trim()
+}
+
+test boundary {
+  "2025-11-20", "2026-03-14 b"        => "2026-01-01"
+  "2023-03-14", "2026-03-14"          => "2026-01-01"
+  "2026-02-20", "2026-03-14 b"        => "2026-03-01"
+  "2026-01-14", "2026-03-14"          => "2026-03-01"
+  "2026-03-09 z", "2026-03-14 b"      => "2026-03-14"
+  "2026-03-14 Max", "2026-03-14 Mead" => "2026-03-14 Me"
+}
+
+test "labels name whole years and months, though no item is on their first day" {
+  (later, expected) =
+    each(("2027-05", "Up to 2026, 2027 onward"), ("2026-05", "Up to Apr 2026, May 2026 onward"))
+  texts: List<Text> = ["2026-02-10", "2026-02-20", "{later}-10", "{later}-20"]
+  nodes = group(leaves(texts.filter_map(text => dated(text))), 3, dates.style())
+  expect labels(nodes).join(", ") == expected
+}
+
+fn rate(before: Str, after: Str) -> Int? { dates.style().rate(try dated(before), try dated(after)) }
+
+test "a year, a month, a day and a name's first letter are 100 points apart" {
+  ratings = ["2027-03-14 B", "2026-04-14 B", "2026-03-15 B", "2026-03-14 B"].filter_map(
+    after => rate("2026-03-14 A", after)
+  )
+  expect ratings.map(rating => rating - ratings[3]) == [300, 200, 100, 0]
+}
+
+test "within a day, a break is rated by its names" (date: Date, a: Text, b: Text) {
+  expect dates.style().rate(Dated { date, name: a }, Dated { date, name: b })
+    == names.style().rate(a, b)
+}
+
+test "a day that fits in a group isn't split for the sake of even sizes" {
+  texts = "ABCDEFGHIJ".chars.map(name => "2026-03-14 {name}")
+    + "ABCD".chars.map(name => "2026-03-15 {name}")
+  nodes = group(leaves(texts.filter_map(text => dated(text))), 12, dates.style())
+  expect labels(nodes) == ["Up to 14 Mar 2026", "15 Mar 2026 onward"]
 }
 
 test "crowded days keep the rules, and siblings have different labels" (
