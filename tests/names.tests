@@ -31,6 +31,26 @@ test "names break where they differ soonest" {
     == ["Up to M", "N onward"]
 }
 
+test "each character that two names share costs their break 50 points" (shared: Text) {
+  (before, after) = each(("a", "b"), ("", "a"), ("é", "ê"))
+  style = names.style()
+  expect style.rate(before, after) - style.rate(shared + before, shared + after)
+    == 50 * shared.char_count()
+}
+
+// Groups 24 names in two, when the first `count` of them start with M and the rest with N.
+fn first_group_size(count: Int) -> Int {
+  keys = List.filled_by(24, at => "{if at < count { "M" } else { "N" }}{Char(u8(Int('a') + at))}")
+  [:group(first), :group(_)] = group(leaves(keys), 20, names.style()) else panic("not two groups")
+  first.children.size
+}
+
+test "a label that's a letter shorter is worth moving a cut by up to half a group" {
+  near = each(7, 17)
+  expect first_group_size(near) == near
+  expect first_group_size(each(5, 19)) == 12
+}
+
 test "a boundary falls between any two texts" (a: Text, b: Text) {
   if a < b { expect a < names.style().boundary(a, b) <= b }
 }
