@@ -1,7 +1,6 @@
-import random
-import rangegroups { Node, Range, group }
+import rangegroups { Range, group }
 import rangegroups/names
-import ./helpers { SmallLimit, expect_rules, groupable, is_in, leaves }
+import ./helpers { leaves }
 
 fn label(start: Text?, end: Text?) -> Text { names.style().label(Range { start, end }) }
 
@@ -53,38 +52,4 @@ test "a label that's a letter shorter is worth moving a cut by up to half a grou
 
 test "a boundary falls between any two texts" (a: Text, b: Text) {
   if a < b { expect a < names.style().boundary(a, b) <= b }
-}
-
-// Whether someone who reads the label would expect the key in its group.
-fn reads_as_having(label: Str, key: Str) -> Bool {
-  if label.strip_suffix(" onward") is some(start) { return key >= start }
-  if label.strip_prefix("Before ") is some(end) { return key < end }
-  if label.strip_prefix("Up to ") is some(last) { return key <= last or key.starts_with(last) }
-  (start, rest) = label.cut_text(" to ")
-  ending = rest else return key.starts_with(label)
-  if ending.strip_prefix("before ") is some(end) { return start <= key < end }
-  last = ending.trim_prefix("end of ")
-  start <= key and (key <= last or key.starts_with(last))
-}
-
-fn expect_true_labels(nodes: [Node<Text, Int>], keys: [Text]) {
-  for node in nodes {
-    :group(inserted) = node else continue
-    expect keys.all(key => reads_as_having(inserted.label, key) == is_in(key, inserted.range))
-    expect_true_labels(inserted.children, keys)
-  }
-}
-
-const letters: List<Text> = ["a", "b", "c", "z", "A", "B", "0", "1", "9", "_", " ", "é", "ê", "語"]
-
-fn random_name(edit rng: random.Rng) -> Text {
-  List.filled_by(rng.below(5), _ => letters[rng.below(letters.size)]).join("")
-}
-
-test "a label reads as having just the keys of its range" (seed: u64, limit: SmallLimit) {
-  var rng = random.new(seed)
-  keys = List.filled_by(120, _ => random_name(edit rng))
-  nodes = group(leaves(groupable(keys[..80], limit)), limit, names.style())
-  expect_rules(nodes, limit)
-  expect_true_labels(nodes, keys)
 }

@@ -1,0 +1,121 @@
+// Reads labels as a person would, and compares that with their ranges.
+import random
+import rangegroups { Node, Range, group, regroup }
+import time { Date }
+import rangegroups/dates { Dated }
+import rangegroups/names
+import ./helpers { SmallLimit, expect_rules, groupable, is_in, leaves }
+
+// Whether someone who reads the label would expect the key in its group.
+fn reads_as_having_name(label: Str, key: Str) -> Bool {
+  if label.strip_suffix(" onward") is some(start) { return key >= start }
+  if label.strip_prefix("Before ") is some(end) { return key < end }
+  if label.strip_prefix("Up to ") is some(last) { return key <= last or key.starts_with(last) }
+  (start, rest) = label.cut_text(" to ")
+  ending = rest else return key.starts_with(label)
+  if ending.strip_prefix("before ") is some(end) { return start <= key < end }
+  last = ending.trim_prefix("end of ")
+  start <= key and (key <= last or key.starts_with(last))
+}
+
+fn expect_true_labels<K: Ordered>(
+  nodes: [Node<K, Int>],
+  keys: [K],
+  reads_as_having: fn(Str, K) -> Bool,
+) {
+  for node in nodes {
+    :group(inserted) = node else continue
+    expect keys.all(key => reads_as_having(inserted.label, key) == is_in(key, inserted.range))
+    expect_true_labels(inserted.children, keys, reads_as_having)
+  }
+}
+
+const letters: List<Text> = ["a", "b", "c", "z", "A", "B", "0", "1", "9", "_", " ", "é", "ê", "語"]
+
+fn random_name(edit rng: random.Rng) -> Text {
+  List.filled_by(rng.below(5), _ => letters[rng.below(letters.size)]).join("")
+}
+
+test "a name's label reads as having just the keys of its range" (seed: u64, limit: SmallLimit) {
+  var rng = random.new(seed)
+  keys = List.filled_by(120, _ => random_name(edit rng))
+  nodes = group(leaves(groupable(keys[..80], limit)), limit, names.style())
+  expect_rules(nodes, limit)
+  expect_true_labels(nodes, keys, reads_as_having_name)
+}
+
+const months: List<Text> = [
+  "Jan", "Feb", "Mar", "Apr", "May", "Jun", "Jul", "Aug", "Sep", "Oct", "Nov", "Dec",
+]
+
+type Side = before | during | after
+
+// Where a key is beside "2026", "Mar 2026", "3 Mar 2026" or "3 Mar 2026 (G)".
+fn side_of(period: Str, key: Dated) -> Side {
+  (date, name) = period.cut_text(" (")
+  written = date.words()
+    .map(word => word.to_int() else (1 + (months.find(word) else panic("{word} isn't a month"))))
+    .reversed()
+  parts: List<Int> = [key.date.year, key.date.month, key.date.day]
+  if parts[..written.size] != written {
+    return if parts < written { :before } else { :after }
+  }
+
+  if name is some(start) and key.name < start.trim_suffix(")") { :before } else { :during }
+}
+
+fn reads_as_having_date(label: Str, key: Dated) -> Bool {
+  if label == "All" { return true }
+  if label.cut_text(": ") is (day, some(part)) {
+    return side_of(day, key) == :during and reads_as_having_name(part, key.name)
+  }
+
+  if label.strip_suffix(" onward") is some(start) { return side_of(start, key) != :before }
+  if label.strip_prefix("Before ") is some(end) { return side_of(end, key) == :before }
+  if label.strip_prefix("Up to ") is some(last) { return side_of(last, key) != :after }
+  (start, rest) = label.cut_text(" to ")
+  ending = rest else return side_of(label, key) == :during
+  if side_of(start, key) == :before { return false }
+  if ending.strip_prefix("before ") is some(end) { return side_of(end, key) == :before }
+  side_of(ending, key) != :after
+}
+
+// The keys on and beside the first days of some months, of some years and of the calendar itself.
+fn edge_keys() -> List<Dated> {
+  var keys = List<Dated>()
+  for text in "0000-01-01 2024-01-01 2024-02-01 2024-03-01 2025-01-01 2025-03-01 9999-12-31".words() {
+    for days in -1..=1 {
+      date = Date.parse(text)?.plus_days(days) else continue
+      for name in ["", "A", "G", "Gb"] { keys.push(Dated { date, name }) }
+    }
+  }
+
+  keys
+}
+
+test "a date's label reads as having just the keys of its range, at the calendar's edges" {
+  set_time_limit(120s)
+  keys = edge_keys()
+  ends = keys.map(key => some(key)) + [none]
+  for start in ends {
+    for end in ends {
+      if start is some(low) and end is some(high) and high <= low { continue }
+      range = Range { start, end }
+      label = dates.style().label(range)
+      expect keys.all(key => reads_as_having_date(label, key) == is_in(key, range))
+    }
+  }
+}
+
+test "dates' labels stay true as their items change" (seed: u64, limit: SmallLimit) {
+  var rng = random.new(seed)
+  days = 1 + rng.below(1 << rng.below(15))
+  keys = List.filled_by(90, _ => Dated {
+    date: Date.from_day_number(20_450 + rng.below(days)),
+    name: rng.below(24).zero_pad(2),
+  })
+
+  previous = group(leaves(groupable(keys[..60], limit)), limit, dates.style())
+  nodes = regroup(leaves(groupable(keys[30..], limit)), previous, limit, dates.style())
+  expect_true_labels(previous + nodes, keys, reads_as_having_date)
+}
