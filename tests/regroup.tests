@@ -1,7 +1,6 @@
 import json
-import random
 import rangegroups { Group, Node, Range, Style, Tree, group, regroup, ungroup }
-import ./helpers { depth, expect_rules, groupable, is_in, leaves, numbers, sketch, span }
+import ./helpers { expect_rules, groupable, leaves, numbers, sketch, span }
 
 // With a limit of 12, a group is too sparse below 3 children.
 const four_groups = span(0, 7) + span(100, 107) + span(200, 207) + span(300, 307)
@@ -102,94 +101,4 @@ test "no previous grouping can break the rules" (previous: List<Node<Int, Int>>,
   nodes = regroup(trees, previous, 3, numbers()) catch :damaged_previous { return }
   expect_rules(nodes, 3)
   expect ungroup(nodes) == trees
-}
-
-fn all_groups(nodes: [Node<Int, Int>]) -> List<Group<Int, Int>> {
-  var groups = List<Group<Int, Int>>()
-  for node in nodes {
-    if node is :group(inserted) { groups += all_groups(inserted.children) + [inserted] }
-  }
-
-  groups
-}
-
-fn has_key_in(node: Node<Int, Int>, range: Range<Int>) -> Bool {
-  match node {
-    :item(item) => is_in(item.key, range)
-    :group(inserted) => inserted.children.any(child => has_key_in(child, range))
-  }
-}
-
-// How many children a group with this range and this many levels below it would have now.
-fn children_now(nodes: [Node<Int, Int>], range: Range<Int>, levels: Int) -> Int {
-  nodes.sum(node => if not has_key_in(node, range) {
-    0
-  } else if node is :group(inserted) and depth(inserted.children) >= levels {
-    children_now(inserted.children, range, levels)
-  } else {
-    1
-  })
-}
-
-fn expect_stable(previous: [Node<Int, Int>], nodes: [Node<Int, Int>], limit: Int) {
-  ranges = Set.of(all_groups(nodes).map(inserted => inserted.range))
-  for known in all_groups(previous) {
-    if ranges.has(known.range) { continue }
-    size = children_now(nodes, known.range, depth(known.children))
-    is_all_that_is_left = ungroup(nodes).all(tree => is_in(tree.key, known.range))
-    expect size > limit or size < 2 or size * 4 < limit or is_all_that_is_left
-  }
-}
-
-fn expect_no_sparse_neighbors(nodes: [Node<Int, Int>], limit: Int) {
-  for at, node in nodes {
-    :group(inserted) = node else continue
-    expect_no_sparse_neighbors(inserted.children, limit)
-    if nodes.get(at + 1) is some(:group(next))
-        and depth(next.children) == depth(inserted.children) {
-      expect max(inserted.children.size, next.children.size) * 4 >= limit
-    }
-  }
-}
-
-type HistoryLimit = Int where 2 <= it <= 20
-
-test "through any history, the rules hold and healthy groups stay" (
-  seed: u64,
-  limit: HistoryLimit,
-) {
-  set_time_limit(120s)
-  var rng = random.new(seed), keys = List<Int>(), previous = List<Node<Int, Int>>()
-  for _ in 0..16 {
-    low = rng.below(1000)
-    width = 1 + rng.below(1 << rng.below(11))
-    if rng.below(2) == 0 {
-      keys += List.filled_by(rng.below(1 << rng.below(10)), _ => low + rng.below(width))
-    } else {
-      survival = rng.below(4)
-      keys.retain(key => (key - low).abs() > width or rng.below(8) < survival)
-    }
-
-    keys = groupable(keys, limit)
-    trees = leaves(keys)
-    nodes = regroup(trees, previous, limit, numbers())
-    expect_rules(nodes, limit)
-    expect ungroup(nodes) == trees
-    expect_stable(previous, nodes, limit)
-    expect_no_sparse_neighbors(nodes, limit)
-    expect regroup(trees, nodes, limit, numbers()) == nodes
-    previous = nodes
-  }
-}
-
-test "a folder that grows an item at a time stays shallow" {
-  (limit, levels) = each((2, 10), (3, 8), (10, 3))
-  direction = each(1, -1)
-  var nodes = List<Node<Int, Int>>()
-  for size in 1..=300 {
-    keys = span(0, size).map(key => key * direction).sorted()
-    nodes = regroup(leaves(keys), nodes, limit, numbers())
-  }
-
-  expect depth(nodes) <= levels
 }

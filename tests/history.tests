@@ -1,0 +1,207 @@
+// Regroups a tree again and again as it changes.
+import random
+import rangegroups { Group, Item, Node, Range, Style, Tree, regroup, ungroup }
+import time { Date }
+import rangegroups/dates { Dated }
+import rangegroups/names
+import ./helpers { depth, expect_rules, groupable, is_in, leaves, numbers, span }
+
+fn all_groups<K: Copy + Owned>(nodes: [Node<K, Int>]) -> List<Group<K, Int>> {
+  var groups = List<Group<K, Int>>()
+  for node in nodes {
+    if node is :group(inserted) { groups += all_groups(inserted.children) + [inserted] }
+  }
+
+  groups
+}
+
+fn has_key_in<K: Ordered>(node: Node<K, Int>, range: Range<K>) -> Bool {
+  match node {
+    :item(item) => is_in(item.key, range)
+    :group(inserted) => inserted.children.any(child => has_key_in(child, range))
+  }
+}
+
+// How many children a group with this range and this many levels below it would have now.
+fn children_now<K: Ordered>(nodes: [Node<K, Int>], range: Range<K>, levels: Int) -> Int {
+  nodes.sum(node => if not has_key_in(node, range) {
+    0
+  } else if node is :group(inserted) and depth(inserted.children) >= levels {
+    children_now(inserted.children, range, levels)
+  } else {
+    1
+  })
+}
+
+fn expect_stable<K: Ordered + Key + Copy + Owned>(
+  previous: [Node<K, Int>],
+  nodes: [Node<K, Int>],
+  limit: Int,
+) {
+  labels = Map.of(all_groups(nodes), inserted => (inserted.range, inserted.label))
+  for known in all_groups(previous) {
+    if labels.get(known.range) is some(label) {
+      expect label == known.label
+      continue
+    }
+
+    size = children_now(nodes, known.range, depth(known.children))
+    is_all_that_is_left = ungroup(nodes).all(tree => is_in(tree.key, known.range))
+    expect size > limit or size < 2 or size * 4 < limit or is_all_that_is_left
+  }
+}
+
+fn expect_no_sparse_neighbors<K>(nodes: [Node<K, Int>], limit: Int) {
+  for at, node in nodes {
+    :group(inserted) = node else continue
+    expect_no_sparse_neighbors(inserted.children, limit)
+    if nodes.get(at + 1) is some(:group(next))
+        and depth(next.children) == depth(inserted.children) {
+      expect max(inserted.children.size, next.children.size) * 4 >= limit
+    }
+  }
+}
+
+fn all_items<K: Copy + Owned>(nodes: [Node<K, Int>]) -> List<Item<K, Int>> {
+  nodes.flat_map(node => match node {
+    :item(item) => [item].list()
+    :group(inserted) => all_items(inserted.children)
+  })
+}
+
+// Checks the top level, and each folder below it against the one that had its key and position.
+fn expect_stable_throughout<K: Ordered + Key + Copy + Owned>(
+  previous: [Node<K, Int>],
+  nodes: [Node<K, Int>],
+  limit: Int,
+) {
+  expect_stable(previous, nodes, limit)
+  expect_no_sparse_neighbors(nodes, limit)
+  known = all_items(previous).group_by(item => item.key)
+  for key, items in all_items(nodes).group_by(item => item.key) {
+    for at, item in items {
+      earlier = known.get(key)?.get(at) else continue
+      expect_stable_throughout(earlier.children, item.children, limit)
+    }
+  }
+}
+
+fn checked_regroup<K: Ordered + Key + Copy + Owned>(
+  trees: [Tree<K, Int>],
+  previous: [Node<K, Int>],
+  limit: Int,
+  style: Style<K>,
+) -> List<Node<K, Int>> {
+  nodes = regroup(trees, previous, limit, style)
+  expect_rules(nodes, limit)
+  expect ungroup(nodes) == trees
+  expect_stable_throughout(previous, nodes, limit)
+  expect regroup(trees, nodes, limit, style) == nodes
+  nodes
+}
+
+type HistoryLimit = Int where 2 <= it <= 20
+
+test "through any history, the rules hold and healthy groups stay" (
+  seed: u64,
+  limit: HistoryLimit,
+) {
+  set_time_limit(120s)
+  var rng = random.new(seed), keys = List<Int>(), previous = List<Node<Int, Int>>()
+  for _ in 0..16 {
+    low = rng.below(1000)
+    width = 1 + rng.below(1 << rng.below(11))
+    if rng.below(2) == 0 {
+      keys += List.filled_by(rng.below(1 << rng.below(10)), _ => low + rng.below(width))
+    } else {
+      survival = rng.below(4)
+      keys.retain(key => (key - low).abs() > width or rng.below(8) < survival)
+    }
+
+    keys = groupable(keys, limit)
+    previous = checked_regroup(leaves(keys), previous, limit, numbers())
+  }
+}
+
+// The value of an item that may have children.
+const folder = 1
+
+// Adds or removes a run of items, here and in the folders below.
+fn churn<K: Ordered + Copy + Owned>(
+  edit trees: List<Tree<K, Int>>,
+  levels: Int,
+  limit: Int,
+  edit rng: random.Rng,
+  key_of: fn(Int) -> K,
+) {
+  low = rng.below(1000)
+  width = 1 + rng.below(1 << rng.below(11))
+  if trees.is_empty() or rng.below(2) == 0 {
+    for _ in 0..rng.below(1 << rng.below(6 + levels)) {
+      trees.push(Tree { key: key_of(low + rng.below(width)), value: 0 })
+    }
+
+    if levels > 0 and rng.below(3) == 0 {
+      trees.push(Tree { key: key_of(rng.below(3) * 400), value: folder })
+    }
+  } else {
+    survival = rng.below(4)
+    (first, last) = (key_of(max(0, low - width)), key_of(low + width))
+    trees.retain(tree => not (first <= tree.key <= last) or rng.below(8) < survival)
+  }
+
+  trees.sort_with((a, b) => a.key < b.key)
+  for at in reverse limit..trees.size {
+    if trees[at].key == trees[at - limit].key { _ = trees.remove(at) }
+  }
+
+  for edit tree in trees {
+    if tree.value == folder {
+      churn(edit tree.children, levels - 1, limit, edit rng, key_of)
+    }
+  }
+}
+
+fn expect_stable_history<K: Ordered + Key + Copy + Owned>(
+  seed: u64,
+  style: Style<K>,
+  key_of: fn(Int) -> K,
+) {
+  var rng = random.new(seed), trees = List<Tree<K, Int>>(), previous = List<Node<K, Int>>()
+  var limit = 2 + rng.below(19)
+  for _ in 0..16 {
+    if rng.below(3) == 0 { limit = 2 + rng.below(1 << rng.below(6)) }
+    churn(edit trees, 2, limit, edit rng, key_of)
+    previous = checked_regroup(trees, previous, limit, style)
+  }
+}
+
+test "healthy groups of numbers stay, in folders and as the limit changes" (seed: u64) {
+  set_time_limit(120s)
+  expect_stable_history(seed, numbers(), n => n)
+}
+
+test "healthy groups of names stay, in folders and as the limit changes" (seed: u64) {
+  set_time_limit(120s)
+  expect_stable_history(seed, names.style(), n => n.to_radix(16, 3))
+}
+
+test "healthy groups of dates stay, in folders and as the limit changes" (seed: u64) {
+  set_time_limit(120s)
+  expect_stable_history(seed, dates.style(), n => Dated {
+    date: Date.from_day_number(20_450 + n / 3),
+    name: "{n % 3}",
+  })
+}
+
+test "a folder that grows an item at a time stays shallow" {
+  (limit, levels) = each((2, 10), (3, 8), (10, 3))
+  direction = each(1, -1)
+  var nodes = List<Node<Int, Int>>()
+  for size in 1..=300 {
+    keys = span(0, size).map(key => key * direction).sorted()
+    nodes = regroup(leaves(keys), nodes, limit, numbers())
+  }
+
+  expect depth(nodes) <= levels
+}
