@@ -30,8 +30,9 @@ pub fn Range.has<K: Ordered>(self, key: K) -> Bool {
   (not (@start is some(start) and key < start)) and not (@end is some(end) and key >= end)
 }
 
+// Written this way round, a range between a key and a NaN is empty too.
 fn Range.is_empty<K: Ordered>(self) -> Bool {
-  @start is some(start) and @end is some(end) and end <= start
+  @start is some(start) and @end is some(end) and not (start < end)
 }
 
 fn Range.is_before<K: Ordered>(self, other: Range<K>) -> Bool {

@@ -1,5 +1,5 @@
 import random
-import rangegroups { Range, Style, Tree, group, ungroup }
+import rangegroups { Group, Node, Range, Style, Tree, group, regroup, ungroup }
 import sim
 import tasks
 import ./helpers { SmallLimit, depth, expect_rules, groupable, leaves, numbers, sketch, span }
@@ -45,6 +45,13 @@ fn no_label(_range: Range<F64>) -> Text { "" }
 test "a NaN is out of order" {
   style = Style { rate: no_preference, boundary: second_of, label: no_label }
   expect group(leaves([2.0, 0.0 / 0.0, 1.0]), 2, style) fails :unsorted([1])
+}
+
+test "a previous range that ends at a NaN is refused" {
+  style = Style { rate: no_preference, boundary: second_of, label: no_label }
+  range = Range<F64> { start: 2.0, end: 0.0 / 0.0 }
+  previous: List<Node<F64, Int>> = [:group(Group { label: "", range, children: [] })]
+  expect regroup(leaves([1.0, 2.0, 3.0]), previous, 2, style) fails :damaged_previous
 }
 
 fn first_of(before: Int, _after: Int) -> Int { before }

@@ -194,6 +194,40 @@ test "healthy groups of dates stay, in folders and as the limit changes" (seed: 
   })
 }
 
+// Groups whose ranges nest, but which may be empty, lopsided or far apart, as no call's would be.
+fn odd_groups(start: Int, end: Int, edit rng: random.Rng) -> List<Node<Int, Int>> {
+  var nodes = List<Node<Int, Int>>(), low = start
+  while low < end and rng.below(4) != 0 {
+    high = low + 1 + rng.below(end - low)
+    range = Range { start: some(low), end: some(high) }
+    if rng.below(4) != 0 {
+      nodes.push(:group(Group {
+        label: numbers().label(range),
+        range,
+        children: odd_groups(low, high, edit rng),
+      }))
+    }
+
+    low = high
+  }
+
+  nodes
+}
+
+test "a previous grouping that was built by hand is mended in one call" (
+  seed: u64,
+  limit: HistoryLimit,
+) {
+  var rng = random.new(seed)
+  keys = List.filled_by(rng.below(1 << rng.below(9)), _ => rng.below(100))
+  _ = checked_regroup(
+    leaves(groupable(keys, limit)),
+    odd_groups(0, 100, edit rng),
+    limit,
+    numbers(),
+  )
+}
+
 test "a folder that grows an item at a time stays shallow" {
   (limit, levels) = each((2, 10), (3, 8), (10, 3))
   direction = each(1, -1)
