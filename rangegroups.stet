@@ -84,6 +84,7 @@ pub fn group<K: Ordered + Copy + Owned, V: Copy + Owned>(
   claim if succeeds { result.size <= limit and all_fit(result, limit) }
   claim if succeeds { identical(without_groups(result), shapes_of(trees)) }
   claim if succeeds { is_row(result, Range<K> {}) }
+  claim succeeds == (are_sorted(trees) and ties_fit(trees, limit))
 
   regroup(trees, List<Node<K, V>>(), limit, style)
 }
@@ -99,6 +100,12 @@ pub fn regroup<K: Ordered + Copy + Owned, V: Copy + Owned>(
   claim if succeeds { result.size <= limit and all_fit(result, limit) }
   claim if succeeds { identical(without_groups(result), shapes_of(trees)) }
   claim if succeeds { is_row(result, Range<K> {}) }
+
+  // It refuses only what can't be grouped, and gives a true reason.
+  claim succeeds == (are_sorted(trees) and ties_fit(trees, limit) and nests(previous, Range<K> {}))
+  claim if fails :unsorted(_) { not are_sorted(trees) }
+  claim if fails :too_many_equal_keys(_) { not ties_fit(trees, limit) }
+  claim if fails :damaged_previous { not nests(previous, Range<K> {}) }
 
   var path = List<Int>()
   check_trees(trees, limit, edit path)
@@ -155,7 +162,10 @@ fn position_of<K: Ordered, V>(nodes: [Node<K, V>], key: K) -> Int {
 // `path` leads to the parent of `trees`.
 fn check_trees<K: Ordered, V>(trees: [Tree<K, V>], limit: Limit, edit path: List<Int>)
     fails Problem {
-  claim if succeeds { are_sorted(trees) }
+  claim if succeeds { are_sorted(trees) and ties_fit(trees, limit) }
+  claim if fails :unsorted(_) { not are_sorted(trees) }
+  claim if fails :too_many_equal_keys(_) { not ties_fit(trees, limit) }
+  claim never fails :damaged_previous
 
   for at, tree in trees {
     path.push(at)
@@ -170,7 +180,7 @@ fn check_trees<K: Ordered, V>(trees: [Tree<K, V>], limit: Limit, edit path: List
 
 // A previous grouping may have been stored or built by hand, and its ranges go into the new one.
 fn ranges_nest<K: Ordered, V>(nodes: [Node<K, V>], bounds: Range<K>) -> Bool {
-  claim if result { nests(nodes, bounds) }
+  claim result == nests(nodes, bounds)
 
   var earlier: read Range<K>? = none
   for at, node in nodes {
@@ -181,7 +191,9 @@ fn ranges_nest<K: Ordered, V>(nodes: [Node<K, V>], bounds: Range<K>) -> Bool {
       }
     }
 
-    invariant if earlier is some(last) { has_room(last) }
+    invariant if earlier is some(last) {
+      has_room(last) and any done in nodes[..at] { done is :group(known) and known.range == last }
+    }
 
     match node {
       :item(item) => if not ranges_nest(item.children, Range<K> {}) { return false }

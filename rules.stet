@@ -2,6 +2,35 @@
 
 part of rangegroups
 
+pub spec fn are_sorted<K: Ordered, V>(trees: [Tree<K, V>]) -> Bool {
+  (every tree in trees { are_sorted(tree.children) })
+    and every i in 0..trees.size, j in i + 1..trees.size { trees[i].key <= trees[j].key }
+}
+
+// Sorted siblings that share a key are next to each other, and there are at most `limit` of them.
+pub spec fn ties_fit<K: Ordered, V>(trees: [Tree<K, V>], limit: Int) -> Bool {
+  (every tree in trees { ties_fit(tree.children, limit) })
+    and every i in 0..trees.size, j in i + 1..trees.size {
+      if trees[i].key == trees[j].key { j - i < limit }
+    }
+}
+
+// What a previous grouping has to meet. It says nothing of the items' keys.
+pub spec fn nests<K: Ordered, V>(nodes: [Node<K, V>], range: Range<K>) -> Bool {
+  (every node in nodes {
+    match node {
+      :item(item) => nests(item.children, Range<K> {})
+      :group(inserted) => has_room(inserted.range)
+        and starts_from(node, range.start)
+        and ends_by(node, range.end)
+        and nests(inserted.children, inserted.range)
+    }
+  })
+    and every i in 0..nodes.size, j in i + 1..nodes.size {
+      if nodes[i] is :group(_) and nodes[j] is :group(_) { precedes(nodes[i], nodes[j]) }
+    }
+}
+
 // No node here or below has more children than the limit.
 pub spec fn all_fit<K, V>(nodes: [Node<K, V>], limit: Int) -> Bool {
   every node in nodes { fits(node, limit) }

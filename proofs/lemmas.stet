@@ -2,27 +2,6 @@
 
 part of rangegroups
 
-spec fn are_sorted<K: Ordered, V>(trees: [Tree<K, V>]) -> Bool {
-  (every tree in trees { are_sorted(tree.children) })
-    and every i in 0..trees.size, j in i + 1..trees.size { trees[i].key <= trees[j].key }
-}
-
-// What a previous grouping has to meet. It says nothing of the items' keys.
-spec fn nests<K: Ordered, V>(nodes: [Node<K, V>], range: Range<K>) -> Bool {
-  (every node in nodes {
-    match node {
-      :item(item) => nests(item.children, Range<K> {})
-      :group(inserted) => has_room(inserted.range)
-        and starts_from(node, range.start)
-        and ends_by(node, range.end)
-        and nests(inserted.children, inserted.range)
-    }
-  })
-    and every i in 0..nodes.size, j in i + 1..nodes.size {
-      if nodes[i] is :group(_) and nodes[j] is :group(_) { precedes(nodes[i], nodes[j]) }
-    }
-}
-
 proof fn same_shapes<K, V>(first: [Tree<K, V>], second: [Tree<K, V>]) {
   require identical(shapes_of(first), shapes_of(second))
   claim identical(first, second)
