@@ -128,6 +128,17 @@ pub fn ungroup<K: Copy + Owned, V: Copy + Owned>(nodes: [Node<K, V>]) -> List<Tr
 // key. If there's none, such an item would be one of the siblings itself.
 pub fn group_for<K: Ordered, V>(nodes: [Node<K, V>], key: K) -> read Group<K, V>? {
   from nodes
+  claim if result is some(found) {
+    found.range.has(key) and any node in nodes { node is :group(own) and identical(own, found) }
+  }
+
+  claim if is_row(nodes, Range<K> {}) {
+    every node in nodes {
+      if node is :group(own) and own.range.has(key) {
+        result is some(found) and identical(own, found)
+      }
+    }
+  }
 
   :group(inserted) = try nodes.get(position_of(nodes, key)) else return none
   if inserted.range.has(key) { inserted } else { none }
@@ -140,19 +151,32 @@ pub fn find<K: Ordered, V>(nodes: [Node<K, V>], key: K) -> List<read Item<K, V>>
     every item in result { nests(item.children, Range<K> {}) }
   }
 
+  claim if is_row(nodes, Range<K> {}) { identical(result, with_key(members(nodes), key)) }
+
+  proof key_is_in_its_group(nodes, key)
   if group_for(nodes, key) is some(inserted) { return find(inserted.children, key) }
   var found = List<read Item<K, V>>()
-  for node in nodes[position_of(nodes, key)..] {
+  start = position_of(nodes, key)
+  for at, node in nodes[start..] {
+    invariant found.size == at
+      and identical(found, with_key(members(nodes[start..start + at]), key))
+
     :item(item) = node else break
     if item.key != key { break }
     found.push(item)
   }
 
+  proof if is_row(nodes, Range<K> {}) { only_between(nodes, key, start, start + found.size) }
   found
 }
 
 // The position of the first node that isn't wholly below the key.
 fn position_of<K: Ordered, V>(nodes: [Node<K, V>], key: K) -> Int {
+  claim 0 <= result <= nodes.size
+  claim if is_row(nodes, Range<K> {}) {
+    every at, node in nodes { (at < result) == ends_by(node, key) }
+  }
+
   nodes.partition_point(node => match node {
     :item(item) => item.key < key
     :group(inserted) => inserted.range.end is some(end) and end <= key

@@ -73,6 +73,22 @@ pub spec fn items_of<K, V>(node: Node<K, V>) -> [Shape<K, V>] {
   }
 }
 
+// The items among these siblings, however deep in groups they are.
+pub spec fn members<K, V>(nodes: [Node<K, V>]) -> [Item<K, V>] {
+  nodes.flat_map(node => members_of(node))
+}
+
+pub spec fn members_of<K, V>(node: Node<K, V>) -> [Item<K, V>] {
+  match node {
+    :item(item) => [item]
+    :group(inserted) => inserted.children.flat_map(child => members_of(child))
+  }
+}
+
+pub spec fn with_key<K: Ordered, V>(items: [Item<K, V>], key: K) -> [Item<K, V>] {
+  items.filter(item => item.key == key)
+}
+
 // These siblings are within the range and in order, with no overlap, and so are all those below.
 pub spec fn is_row<K: Ordered, V>(nodes: [Node<K, V>], range: Range<K>) -> Bool {
   (every node in nodes {

@@ -49,3 +49,60 @@ proof fn resumes_after<K: Ordered, V>(
   require has_room(stretch), stretch.end is not none
   claim can_resume(done + more, stretch.end, bounds)
 }
+
+spec fn may_have<K: Ordered, V>(node: Node<K, V>, key: K) -> Bool {
+  match node {
+    :item(item) => item.key == key
+    :group(inserted) => inserted.range.has(key)
+  }
+}
+
+proof fn none_elsewhere<K: Ordered, V>(nodes: [Node<K, V>], key: K) {
+  require every node in nodes { is_sound(node) and not may_have(node, key) }
+  claim with_key(members(nodes), key).is_empty()
+
+  prove every node in nodes {
+    every item in members_of(node) { may_have(node, item.key) }
+  } by {
+    members_are_within(node)
+  }
+
+  prove every item in members(nodes) { item.key != key }
+}
+
+proof fn members_are_within<K: Ordered, V>(node: Node<K, V>) {
+  require is_sound(node)
+  claim every item in members_of(node) { may_have(node, item.key) }
+
+  if node is :group(inserted) {
+    prove every child in inserted.children {
+      every item in members_of(child) { may_have(node, item.key) }
+    } by {
+      members_are_within(child)
+    }
+  }
+}
+
+// A search for a key can skip the nodes that can't have it.
+proof fn only_between<K: Ordered, V>(nodes: [Node<K, V>], key: K, start: Int, end: Int) {
+  require 0 <= start <= end <= nodes.size
+  require every at, node in nodes {
+    is_sound(node) and (start <= at < end or not may_have(node, key))
+  }
+
+  claim identical(with_key(members(nodes), key), with_key(members(nodes[start..end]), key))
+
+  none_elsewhere(nodes[..start], key)
+  none_elsewhere(nodes[end..], key)
+  prove identical(nodes, nodes[..start] + nodes[start..end] + nodes[end..])
+}
+
+proof fn key_is_in_its_group<K: Ordered, V>(nodes: [Node<K, V>], key: K) {
+  claim every at, node in nodes {
+    if is_row(nodes, Range<K> {}) and node is :group(inserted) and inserted.range.has(key) {
+      identical(with_key(members(nodes), key), with_key(members(inserted.children), key))
+    }
+  } by {
+    only_between(nodes, key, at, at + 1)
+  }
+}
