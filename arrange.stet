@@ -16,7 +16,7 @@ fn arrange<K: Ordered + Copy + Owned, V: Copy + Owned>(
   rules: Rules<K>,
 ) -> List<Node<K, V>> {
   proved require are_sorted(trees), nests(previous, Range<K> {})
-  claim result.size <= rules.limit and all_fit(result, rules.limit)
+  claim result.size <= rules.limit and all_follow(result, rules)
   claim identical(without_groups(result), shapes_of(trees))
   claim is_row(result, Range<K> {})
 
@@ -43,7 +43,7 @@ fn refill<K: Ordered + Copy + Owned, V: Copy + Owned>(
   rules: Rules<K>,
 ) -> List<Node<K, V>> {
   proved require are_sorted(trees), nests(previous, bounds), trees.all(tree => bounds.has(tree.key))
-  claim all_fit(result, rules.limit)
+  claim all_follow(result, rules)
   claim identical(without_groups(result), shapes_of(trees))
   claim is_row(result, bounds)
 
@@ -99,7 +99,7 @@ fn to_items<K: Ordered + Copy + Owned, V: Copy + Owned>(
   rules: Rules<K>,
 ) -> List<Node<K, V>> {
   proved require are_sorted(trees), nests(previous, Range<K> {})
-  claim all_fit(result, rules.limit)
+  claim all_follow(result, rules)
   claim identical(without_groups(result), shapes_of(trees))
   claim result.size == trees.size
   claim every at, node in result {
@@ -130,9 +130,9 @@ fn settle<K: Ordered + Copy + Owned, V: Copy + Owned>(
   bounds: Range<K>,
   rules: Rules<K>,
 ) -> List<Node<K, V>> {
-  proved require all_fit(nodes, rules.limit)
+  proved require all_follow(nodes, rules)
   proved require is_row(nodes, bounds)
-  claim all_fit(result, rules.limit)
+  claim all_follow(result, rules)
   claim identical(without_groups(result), without_groups(old nodes))
   claim is_row(result, bounds)
 
@@ -179,9 +179,9 @@ fn gather<K: Ordered + Copy + Owned, V: Copy + Owned>(
   stretch: Range<K>,
   rules: Rules<K>,
 ) -> List<Node<K, V>> {
-  proved require all_fit(loose, rules.limit)
+  proved require all_follow(loose, rules)
   proved require is_row(loose, stretch)
-  claim all_fit(result, rules.limit)
+  claim all_follow(result, rules)
   claim identical(without_groups(result), without_groups(old loose))
   claim is_row(result, stretch)
   claim if (old loose).is_empty() { result.is_empty() }
@@ -211,9 +211,9 @@ fn pack<K: Ordered + Copy + Owned, V: Copy + Owned>(
   bounds: Range<K>,
   rules: Rules<K>,
 ) -> List<Node<K, V>> {
-  proved require all_fit(nodes, rules.limit)
+  proved require all_follow(nodes, rules)
   proved require is_row(nodes, bounds)
-  claim all_fit(result, rules.limit)
+  claim all_follow(result, rules)
   claim identical(without_groups(result), without_groups(old nodes))
   claim is_row(result, bounds)
 
@@ -260,7 +260,7 @@ fn enclose<K: Ordered + Copy + Owned, V: Copy + Owned>(
 ) -> List<Node<K, V>> {
   require nodes.size <= rules.limit
   claim identical(without_groups(result), without_groups(old nodes))
-  claim if all_fit(old nodes, rules.limit) { all_fit(result, rules.limit) }
+  claim if all_follow(old nodes, rules) { all_follow(result, rules) }
   claim if is_row(old nodes, range) { is_row(result, range) }
 
   if nodes.size < 2 { return nodes }

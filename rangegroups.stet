@@ -84,6 +84,7 @@ pub fn group<K: Ordered + Copy + Owned, V: Copy + Owned>(
   claim if succeeds { result.size <= limit and all_fit(result, limit) }
   claim if succeeds { identical(without_groups(result), shapes_of(trees)) }
   claim if succeeds { is_row(result, Range<K> {}) }
+  claim if succeeds { all_labeled(result, style) }
   claim succeeds == (are_sorted(trees) and ties_fit(trees, limit))
 
   regroup(trees, List<Node<K, V>>(), limit, style)
@@ -100,6 +101,7 @@ pub fn regroup<K: Ordered + Copy + Owned, V: Copy + Owned>(
   claim if succeeds { result.size <= limit and all_fit(result, limit) }
   claim if succeeds { identical(without_groups(result), shapes_of(trees)) }
   claim if succeeds { is_row(result, Range<K> {}) }
+  claim if succeeds { all_labeled(result, style) }
 
   // It refuses only what can't be grouped, and gives a true reason.
   claim succeeds == (are_sorted(trees) and ties_fit(trees, limit) and nests(previous, Range<K> {}))

@@ -44,6 +44,19 @@ pub spec fn fits<K, V>(node: Node<K, V>, limit: Int) -> Bool {
   }
 }
 
+// Every group here or below has the label that the style gives its range.
+pub spec fn all_labeled<K, V>(nodes: [Node<K, V>], style: Style<K>) -> Bool {
+  every node in nodes { is_labeled(node, style) }
+}
+
+pub spec fn is_labeled<K, V>(node: Node<K, V>, style: Style<K>) -> Bool {
+  match node {
+    :item(item) => item.children.all(child => is_labeled(child, style))
+    :group(inserted) => inserted.label == style.label(inserted.range)
+      and inserted.children.all(child => is_labeled(child, style))
+  }
+}
+
 // A tree as proofs see it, which unlike a Tree can be of any size.
 pub spec data Shape<K, V> { key: K, value: V, children: List<Shape<K, V>> }
 

@@ -2,6 +2,11 @@
 
 part of rangegroups
 
+// What holds of a node from when it's made, wherever it's then put.
+spec fn all_follow<K, V>(nodes: [Node<K, V>], rules: Rules<K>) -> Bool {
+  all_fit(nodes, rules.limit) and all_labeled(nodes, rules.style)
+}
+
 proof fn same_shapes<K, V>(first: [Tree<K, V>], second: [Tree<K, V>]) {
   require identical(shapes_of(first), shapes_of(second))
   claim identical(first, second)
