@@ -133,23 +133,19 @@ fn settle<K: Ordered + Copy + Owned, V: Copy + Owned>(
   proved require all_follow(nodes, rules)
   proved require is_row(nodes, bounds)
   claim all_follow(result, rules)
-  claim identical(without_groups(result), without_groups(old nodes))
+  claim preserves(old nodes, result, rules.limit)
   claim is_row(result, bounds)
 
   if level == 0 { return nodes }
   var settled = List<Node<K, V>>(), loose = List<Node<K, V>>(), start = copy bounds.start
+  spec row = Row { nodes, bounds, limit: rules.limit }
+  proof row_begins(row)
   for at, node in take nodes {
-    invariant identical(
-      without_groups(settled) + without_groups(loose),
-      without_groups((old nodes)[..at]),
-    )
+    invariant is_partway(row, Progress { at, done: settled, start, open: loose })
+    invariant all_follow(settled, rules) and all_follow(loose, rules)
 
-    invariant is_row(settled, bounds) and is_row(loose, Range { start, end: bounds.end })
-    invariant can_resume(settled, start, bounds) or (loose.is_empty() and at == (old nodes).size)
-    invariant every later in (old nodes)[at..] {
-      starts_from(later, start) and every earlier in loose { precedes(earlier, later) }
-    }
-
+    spec now = Progress { at, done: settled, start, open: loose }
+    proof row_goes_on(row, now)
     match take node {
       :group(inserted) => if height(inserted.children) + 1 < level {
         loose.push(:group(inserted))
@@ -159,7 +155,9 @@ fn settle<K: Ordered + Copy + Owned, V: Copy + Owned>(
         stretch = Range { start, end: inserted.range.start }
 
         // allow(may-not-terminate): gather settles its nodes one level lower.
-        settled.append(gather(replace(edit loose, []), level, stretch, rules))
+        gathered = gather(replace(edit loose, []), level, stretch, rules)
+        proof row_keeps_group(row, now, gathered)
+        settled.append(gathered)
         start = inserted.range.end
         settled.push(:group(inserted))
       }
@@ -167,7 +165,11 @@ fn settle<K: Ordered + Copy + Owned, V: Copy + Owned>(
     }
   }
 
-  settled.append(gather(loose, level, Range { start, end: bounds.end }, rules))
+  spec last = Progress { at: row.nodes.size, done: settled, start, open: loose }
+  proof open_part_is_row(row, last)
+  gathered = gather(loose, level, Range { start, end: bounds.end }, rules)
+  proof row_ends(row, last, gathered)
+  settled.append(gathered)
   settled
 }
 
@@ -182,7 +184,7 @@ fn gather<K: Ordered + Copy + Owned, V: Copy + Owned>(
   proved require all_follow(loose, rules)
   proved require is_row(loose, stretch)
   claim all_follow(result, rules)
-  claim identical(without_groups(result), without_groups(old loose))
+  claim preserves(old loose, result, rules.limit)
   claim is_row(result, stretch)
   claim if (old loose).is_empty() { result.is_empty() }
 
@@ -214,41 +216,38 @@ fn pack<K: Ordered + Copy + Owned, V: Copy + Owned>(
   proved require all_follow(nodes, rules)
   proved require is_row(nodes, bounds)
   claim all_follow(result, rules)
-  claim identical(without_groups(result), without_groups(old nodes))
+  claim preserves(old nodes, result, rules.limit)
   claim is_row(result, bounds)
 
   ratings = List.filled_by(nodes.size - 1, i => rate_gap(nodes[i], nodes[i + 1], rules.style))
   places = cuts.choose(ratings, rules.limit)
   var packed = List<Node<K, V>>(), piece = List<Node<K, V>>(), start = copy bounds.start, next = 1
+  spec row = Row { nodes, bounds, limit: rules.limit }
+  proof row_begins(row)
   for at, node in take nodes {
-    invariant identical(
-      without_groups(packed) + without_groups(piece),
-      without_groups((old nodes)[..at]),
-    )
-
-    invariant is_row(packed, bounds) and can_resume(packed, start, bounds)
-    invariant piece.size <= at and identical(piece, (old nodes)[at - piece.size..at])
-    invariant every later in (old nodes)[at - piece.size..] { starts_from(later, start) }
+    invariant is_partway(row, Progress { at, done: packed, start, open: piece })
+    invariant all_follow(packed, rules) and all_follow(piece, rules)
 
     if at == places[next] {
+      spec now = Progress { at, done: packed, start, open: piece }
+      proof open_part_is_row(row, now)
       end = boundary(piece[piece.size - 1], node, rules.style)
-      proof row_splits(old nodes, bounds, at, end)
-      range = Range { start, end }
-      prove is_row(piece, range)
-      prove is_sound(piece[0]) and has_room(range)
-      enclosed = enclose(replace(edit piece, []), range, rules)
-      proof resumes_after(packed, enclosed, range, bounds)
-      proof rows_join(packed, enclosed, range, bounds)
+      enclosed = enclose(replace(edit piece, []), Range { start, end }, rules)
+      proof row_is_cut(row, now, enclosed, end)
       packed.append(enclosed)
       start = end
       next += 1
     }
 
+    proof row_goes_on(row, Progress { at, done: packed, start, open: piece })
     piece.push(node)
   }
 
-  prove is_row(piece, Range { start, end: bounds.end })
-  packed.append(enclose(piece, Range { start, end: bounds.end }, rules))
+  spec last = Progress { at: row.nodes.size, done: packed, start, open: piece }
+  proof open_part_is_row(row, last)
+  enclosed = enclose(piece, Range { start, end: bounds.end }, rules)
+  proof row_ends(row, last, enclosed)
+  packed.append(enclosed)
   packed
 }
 
@@ -259,9 +258,10 @@ fn enclose<K: Ordered + Copy + Owned, V: Copy + Owned>(
   rules: Rules<K>,
 ) -> List<Node<K, V>> {
   require nodes.size <= rules.limit
-  claim identical(without_groups(result), without_groups(old nodes))
+  claim preserves(old nodes, result, rules.limit)
   claim if all_follow(old nodes, rules) { all_follow(result, rules) }
   claim if is_row(old nodes, range) { is_row(result, range) }
+  claim result.size == min(old nodes.size, 1)
 
   if nodes.size < 2 { return nodes }
   [:group(Group { label: rules.style.label(range), range, children: nodes })]

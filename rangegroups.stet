@@ -3,7 +3,7 @@
 
 pub module
 
-part arrange, rules, proofs/lemmas
+part arrange, rules, proofs/lemmas, proofs/rows
 
 import json { Json }
 import ./cuts

@@ -16,45 +16,6 @@ proof fn same_shapes<K, V>(first: [Tree<K, V>], second: [Tree<K, V>]) {
   }
 }
 
-// Whether nodes that start from `start` can follow those that are done, and stay within `bounds`.
-spec fn can_resume<K: Ordered, V>(done: [Node<K, V>], start: K?, bounds: Range<K>) -> Bool {
-  (if bounds.start is some(low) { start is some(key) and low <= key } else { true })
-    and every node in done { start is not none and ends_by(node, start) }
-}
-
-proof fn rows_join<K: Ordered, V>(
-  done: [Node<K, V>],
-  more: [Node<K, V>],
-  stretch: Range<K>,
-  bounds: Range<K>,
-) {
-  require is_row(done, bounds), is_row(more, stretch)
-  require more.is_empty() or can_resume(done, stretch.start, bounds)
-  require every node in more { ends_by(node, bounds.end) }
-
-  about is_row(done + more, bounds), is_row(more, stretch)
-  claim is_row(done + more, bounds)
-}
-
-// A key that separates two neighbors separates the whole row.
-proof fn row_splits<K: Ordered, V>(nodes: [Node<K, V>], bounds: Range<K>, at: Int, key: K) {
-  require is_row(nodes, bounds), 0 < at < nodes.size
-  require ends_by(nodes[at - 1], key), starts_from(nodes[at], key)
-  claim every earlier in nodes[..at] { ends_by(earlier, key) }
-  claim every later in nodes[at..] { starts_from(later, key) }
-}
-
-proof fn resumes_after<K: Ordered, V>(
-  done: [Node<K, V>],
-  more: [Node<K, V>],
-  stretch: Range<K>,
-  bounds: Range<K>,
-) {
-  require can_resume(done, stretch.start, bounds), is_row(more, stretch)
-  require has_room(stretch), stretch.end is not none
-  claim can_resume(done + more, stretch.end, bounds)
-}
-
 spec fn may_have<K: Ordered, V>(node: Node<K, V>, key: K) -> Bool {
   match node {
     :item(item) => item.key == key
