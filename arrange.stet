@@ -19,12 +19,16 @@ fn arrange<K: Ordered + Copy + Owned, V: Copy + Owned>(
   claim result.size <= rules.limit and all_follow(result, rules)
   claim identical(without_groups(result), shapes_of(trees))
   claim is_row(result, Range<K> {})
+  claim keeps_groups(trees, previous, result, rules.limit)
 
   everything = Range<K> {}
 
   // allow(may-not-terminate): each call goes one level down the user's tree or the previous groups.
   var nodes = refill(trees, previous, everything, rules)
   while nodes.size == 1 and edit nodes[0] is :group(only) {
+    invariant keeps_groups(trees, previous, nodes, rules.limit)
+
+    proof holds_every_tree(trees, only.children, only.range)
     children = replace(edit only.children, [])
     level = height(children)
     nodes = settle(children, level, everything, rules)
@@ -46,39 +50,38 @@ fn refill<K: Ordered + Copy + Owned, V: Copy + Owned>(
   claim all_follow(result, rules)
   claim identical(without_groups(result), shapes_of(trees))
   claim is_row(result, bounds)
+  claim keeps_all_groups(trees, previous, result, rules.limit)
+  claim has_due_size(trees, previous, result, rules.limit)
 
   var nodes = List<Node<K, V>>(), done = 0
+  spec task = Refill { trees, previous, bounds, limit: rules.limit }
+  proof refill_begins(task)
   for at, node in previous {
-    invariant is_row(nodes, bounds)
-    invariant every earlier in nodes, tree in trees[done..] {
-      ends_by(earlier, tree.key) or (earlier is :item(item) and item.key == tree.key)
-    }
+    invariant 0 <= done <= trees.size and is_refilled(task, Filled { at, done, nodes })
+    invariant all_follow(nodes, rules)
 
-    invariant every later in previous[at..] {
-      if later is :group(_) {
-        every earlier in nodes { precedes(earlier, later) }
-      }
-    }
-
-    invariant 0 <= done <= trees.size and identical(without_groups(nodes), shapes_of(trees[..done]))
-
+    spec now = Filled { at, done, nodes }
+    proof refill_skips_item(task, now)
     :group(known) = node else continue
     start = if known.range.start is some(key) { count_below(trees, key) } else { 0 }
     end = if known.range.end is some(key) { count_below(trees, key) } else { trees.size }
-    nodes.append(to_items(trees[done..start], previous, rules))
-    prove identical(without_groups(nodes), shapes_of(trees[..start]))
+    spec span = Span { known, start, end }
+    proof span_is_next(task, now, span)
+    between = to_items(trees[done..start], previous, rules)
     children = refill(trees[start..end], known.children, known.range, rules)
-    if cuts.min_size(rules.limit) <= children.size <= rules.limit {
-      nodes.append(enclose(children, known.range, rules))
-    } else {
-      nodes.append(children)
-    }
-
-    prove identical(without_groups(nodes), shapes_of(trees[..start]) + shapes_of(trees[start..end]))
+    spec refilled = children
+    is_kept = cuts.min_size(rules.limit) <= children.size <= rules.limit
+    placed = if is_kept { enclose(children, known.range, rules) } else { children }
+    proof refill_takes_group(task, now, span, between, refilled, placed)
+    nodes.append(between)
+    nodes.append(placed)
     done = end
   }
 
-  nodes.append(to_items(trees[done..], previous, rules))
+  spec last = Filled { at: previous.size, done, nodes }
+  rest = to_items(trees[done..], previous, rules)
+  proof refill_ends(task, last, rest)
+  nodes.append(rest)
   settle(nodes, height(previous), bounds, rules)
 }
 
@@ -100,11 +103,7 @@ fn to_items<K: Ordered + Copy + Owned, V: Copy + Owned>(
 ) -> List<Node<K, V>> {
   proved require are_sorted(trees), nests(previous, Range<K> {})
   claim all_follow(result, rules)
-  claim identical(without_groups(result), shapes_of(trees))
-  claim result.size == trees.size
-  claim every at, node in result {
-    is_sound(node) and node is :item(item) and item.key == trees[at].key
-  }
+  claim are_items_of(trees, result)
 
   var nodes = List<Node<K, V>>()
   for at, tree in trees {
@@ -135,6 +134,7 @@ fn settle<K: Ordered + Copy + Owned, V: Copy + Owned>(
   claim all_follow(result, rules)
   claim preserves(old nodes, result, rules.limit)
   claim is_row(result, bounds)
+  claim if level == 0 or is_settled(old nodes, level, rules.limit) { identical(result, old nodes) }
 
   if level == 0 { return nodes }
   var settled = List<Node<K, V>>(), loose = List<Node<K, V>>(), start = copy bounds.start
@@ -143,6 +143,9 @@ fn settle<K: Ordered + Copy + Owned, V: Copy + Owned>(
   for at, node in take nodes {
     invariant is_partway(row, Progress { at, done: settled, start, open: loose })
     invariant all_follow(settled, rules) and all_follow(loose, rules)
+    invariant if is_settled(old nodes, level, rules.limit) {
+      loose.is_empty() and identical(settled, (old nodes)[..at])
+    }
 
     spec now = Progress { at, done: settled, start, open: loose }
     proof row_goes_on(row, now)
@@ -199,6 +202,8 @@ fn gather<K: Ordered + Copy + Owned, V: Copy + Owned>(
 
 // How many levels of groups there are above the deepest item in the row.
 fn height<K, V>(nodes: [Node<K, V>]) -> Int {
+  claim result == levels(nodes)
+
   var tallest = 0
   for node in nodes {
     if node is :group(inserted) { tallest = max(tallest, height(inserted.children) + 1) }
@@ -262,6 +267,7 @@ fn enclose<K: Ordered + Copy + Owned, V: Copy + Owned>(
   claim if all_follow(old nodes, rules) { all_follow(result, rules) }
   claim if is_row(old nodes, range) { is_row(result, range) }
   claim result.size == min(old nodes.size, 1)
+  claim if old nodes.size >= 2 { is_group_of(old nodes, range, result) }
 
   if nodes.size < 2 { return nodes }
   [:group(Group { label: rules.style.label(range), range, children: nodes })]

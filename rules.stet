@@ -102,19 +102,6 @@ pub spec fn with_key<K: Ordered, V>(items: [Item<K, V>], key: K) -> [Item<K, V>]
   items.filter(item => item.key == key)
 }
 
-pub spec fn is_sparse(size: Int, limit: Int) -> Bool { size < 2 or size * 4 < limit }
-
-// Whether a group that isn't sparse has this range, among these siblings or in their groups.
-pub spec fn has_group<K, V>(nodes: [Node<K, V>], range: Range<K>, limit: Int) -> Bool {
-  any node in nodes { is_or_has_group(node, range, limit) }
-}
-
-pub spec fn is_or_has_group<K, V>(node: Node<K, V>, range: Range<K>, limit: Int) -> Bool {
-  :group(inserted) = node else return false
-  (identical(inserted.range, range) and not is_sparse(inserted.children.size, limit))
-    or has_group(inserted.children, range, limit)
-}
-
 // These siblings are within the range and in order, with no overlap, and so are all those below.
 pub spec fn is_row<K: Ordered, V>(nodes: [Node<K, V>], range: Range<K>) -> Bool {
   (every node in nodes {

@@ -1,0 +1,90 @@
+// What it means to say that healthy groups stay.
+
+part of rangegroups
+
+// Each previous group that's still healthy is among the nodes, unless it would hold all the trees.
+pub spec fn keeps_groups<K: Ordered, V>(
+  trees: [Tree<K, V>],
+  previous: [Node<K, V>],
+  nodes: [Node<K, V>],
+  limit: Int,
+) -> Bool {
+  every range: Range<K> {
+    if has_healthy(previous, range, trees, limit) {
+      has_group(nodes, range, limit) or every tree in trees { range.has(tree.key) }
+    }
+  }
+}
+
+// Whether a previous group has this range, and is neither too full nor too sparse with these trees.
+pub spec fn has_healthy<K: Ordered, V>(
+  previous: [Node<K, V>],
+  range: Range<K>,
+  trees: [Tree<K, V>],
+  limit: Int,
+) -> Bool {
+  any node in previous {
+    node is :group(known)
+      and ((identical(known.range, range) and is_healthy(node, trees, limit))
+        or has_healthy(known.children, range, trees_in(trees, known.range), limit))
+  }
+}
+
+// A group of items is judged by the trees that are now in its range. A group of groups is judged
+// only if its size can't have changed: its groups are all healthy and equally deep, and no tree has
+// come between them.
+pub spec fn is_healthy<K: Ordered, V>(node: Node<K, V>, trees: [Tree<K, V>], limit: Int) -> Bool {
+  :group(known) = node else return false
+  inside = trees_in(trees, known.range)
+  if levels(known.children) == 0 { return is_healthy_size(inside.size, limit) }
+  is_healthy_size(known.children.size, limit) and is_steady(known.children, inside, limit)
+}
+
+pub spec fn is_steady<K: Ordered, V>(
+  previous: [Node<K, V>],
+  trees: [Tree<K, V>],
+  limit: Int,
+) -> Bool {
+  (every node in previous {
+    is_healthy(node, trees, limit) and levels_of(node) == levels(previous)
+  })
+    and every tree in trees {
+      any node in previous { node is :group(known) and known.range.has(tree.key) }
+    }
+}
+
+pub spec fn trees_in<K: Ordered, V>(trees: [Tree<K, V>], range: Range<K>) -> [Tree<K, V>] {
+  trees.filter(tree => range.has(tree.key))
+}
+
+// How many levels of groups there are above the deepest item.
+pub spec fn levels<K, V>(nodes: [Node<K, V>]) -> Int {
+  claim result >= 0 and every node in nodes { levels_of(node) <= result }
+  claim result == 0 or any node in nodes { levels_of(node) == result }
+
+  if nodes.is_empty() { return 0 }
+  max(levels(nodes[..nodes.size - 1]), levels_of(nodes[nodes.size - 1]))
+}
+
+pub spec fn levels_of<K, V>(node: Node<K, V>) -> Int {
+  claim result >= 0
+
+  if node is :group(inserted) { levels(inserted.children) + 1 } else { 0 }
+}
+
+pub spec fn is_healthy_size(size: Int, limit: Int) -> Bool {
+  size <= limit and not is_sparse(size, limit)
+}
+
+pub spec fn is_sparse(size: Int, limit: Int) -> Bool { size < 2 or size * 4 < limit }
+
+// Whether a group that isn't sparse has this range, among these siblings or in their groups.
+pub spec fn has_group<K, V>(nodes: [Node<K, V>], range: Range<K>, limit: Int) -> Bool {
+  any node in nodes { is_or_has_group(node, range, limit) }
+}
+
+pub spec fn is_or_has_group<K, V>(node: Node<K, V>, range: Range<K>, limit: Int) -> Bool {
+  :group(inserted) = node else return false
+  (identical(inserted.range, range) and not is_sparse(inserted.children.size, limit))
+    or has_group(inserted.children, range, limit)
+}
