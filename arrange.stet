@@ -20,6 +20,7 @@ fn arrange<K: Ordered + Copy + Owned, V: Copy + Owned>(
   claim identical(without_groups(result), shapes_of(trees))
   claim is_row(result, Range<K> {})
   claim keeps_groups(trees, previous, result, rules.limit)
+  claim keeps_folders(trees, previous, members(result), rules.limit)
 
   everything = Range<K> {}
 
@@ -27,6 +28,7 @@ fn arrange<K: Ordered + Copy + Owned, V: Copy + Owned>(
   var nodes = refill(trees, previous, everything, rules)
   while nodes.size == 1 and edit nodes[0] is :group(only) {
     invariant keeps_groups(trees, previous, nodes, rules.limit)
+    invariant keeps_folders(trees, previous, members(nodes), rules.limit)
 
     proof holds_every_tree(trees, only.children, only.range)
     children = replace(edit only.children, [])
@@ -52,6 +54,7 @@ fn refill<K: Ordered + Copy + Owned, V: Copy + Owned>(
   claim is_row(result, bounds)
   claim keeps_all_groups(trees, previous, result, rules.limit)
   claim has_due_size(trees, previous, result, rules.limit)
+  claim keeps_folders(trees, previous, members(result), rules.limit)
 
   var nodes = List<Node<K, V>>(), done = 0
   spec task = Refill { trees, previous, bounds, limit: rules.limit }
@@ -104,9 +107,13 @@ fn to_items<K: Ordered + Copy + Owned, V: Copy + Owned>(
   proved require are_sorted(trees), nests(previous, Range<K> {})
   claim all_follow(result, rules)
   claim are_items_of(trees, result)
+  claim keeps_folders(trees, previous, members(result), rules.limit)
 
   var nodes = List<Node<K, V>>()
   for at, tree in trees {
+    invariant keeps_folders(trees[..at], previous, members(nodes), rules.limit)
+
+    proof position_among_ties(trees, at, count_below(trees, tree.key))
     children = if tree.children.is_empty() {
       List<Node<K, V>>()
     } else if find(previous, tree.key).get(at - count_below(trees, tree.key)) is some(known) {
@@ -115,7 +122,9 @@ fn to_items<K: Ordered + Copy + Owned, V: Copy + Owned>(
       arrange(tree.children, List<Node<K, V>>(), rules)
     }
 
-    nodes.push(:item(Item { key: tree.key, value: tree.value, children }))
+    item = Item { key: tree.key, value: tree.value, children }
+    proof one_more_folder(trees, at, previous, members(nodes), item, rules.limit)
+    nodes.push(:item(item))
   }
 
   nodes

@@ -3,7 +3,7 @@
 
 pub module
 
-part arrange, rules, stability, proofs/lemmas, proofs/refill, proofs/rows
+part arrange, rules, stability, proofs/folders, proofs/lemmas, proofs/refill, proofs/rows
 
 import json { Json }
 import ./cuts
@@ -102,7 +102,10 @@ pub fn regroup<K: Ordered + Copy + Owned, V: Copy + Owned>(
   claim if succeeds { identical(without_groups(result), shapes_of(trees)) }
   claim if succeeds { is_row(result, Range<K> {}) }
   claim if succeeds { all_labeled(result, style) }
+
+  // Healthy groups stay. An earlier result is always a row, so then they stay in every folder.
   claim if succeeds { keeps_groups(trees, previous, result, limit) }
+  claim if succeeds and is_row(previous, Range<K> {}) { is_stable(trees, previous, result, limit) }
 
   // It refuses only what can't be grouped, and gives a true reason.
   claim succeeds == (are_sorted(trees) and ties_fit(trees, limit) and nests(previous, Range<K> {}))

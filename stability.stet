@@ -2,6 +2,46 @@
 
 part of rangegroups
 
+// Healthy groups stay at this level of the tree, and in each folder below it.
+pub spec fn is_stable<K: Ordered, V>(
+  trees: [Tree<K, V>],
+  previous: [Node<K, V>],
+  nodes: [Node<K, V>],
+  limit: Int,
+) -> Bool {
+  keeps_groups(trees, previous, nodes, limit)
+    and folders_are_stable(trees, members(previous), members(nodes), limit)
+}
+
+pub spec fn folders_are_stable<K: Ordered, V>(
+  trees: [Tree<K, V>],
+  known: [Item<K, V>],
+  items: [Item<K, V>],
+  limit: Int,
+) -> Bool {
+  opaque
+  items.size == trees.size and every at, tree in trees {
+    if predecessor(trees[..at], tree.key, known) is some(earlier) {
+      keeps_groups(tree.children, earlier.children, items[at].children, limit)
+        and folders_are_stable(
+          tree.children,
+          members(earlier.children),
+          members(items[at].children),
+          limit,
+        )
+    }
+  }
+}
+
+// The previous item with a tree's key, or if several have it, the one at its position among them.
+pub spec fn predecessor<K: Ordered, V>(
+  before: [Tree<K, V>],
+  key: K,
+  known: [Item<K, V>],
+) -> Item<K, V>? {
+  with_key(known, key).get(before.count(tree => tree.key == key))
+}
+
 // Each previous group that's still healthy is among the nodes, unless it would hold all the trees.
 pub spec fn keeps_groups<K: Ordered, V>(
   trees: [Tree<K, V>],

@@ -73,6 +73,7 @@ spec fn is_refilled<K: Ordered, V>(task: Refill<K, V>, now: Filled<K, V>) -> Boo
     and is_in_order(task, now)
     and identical(without_groups(now.nodes), shapes_of(task.trees[..now.done]))
     and keeps_all_groups(task.trees, task.previous[..now.at], now.nodes, task.limit)
+    and keeps_folders(task.trees[..now.done], task.previous, members(now.nodes), task.limit)
     and (if levels(task.previous) == 0 { now.nodes.is_empty() and now.done == 0 })
     and if is_steady(task.previous, task.trees, task.limit) {
       now.nodes.size == now.at and is_settled(now.nodes, levels(task.previous), task.limit)
@@ -288,6 +289,13 @@ proof fn refill_takes_group<K: Ordered, V>(
   require is_row(children, span.known.range), identical(without_groups(children), shapes_of(inside))
   require keeps_all_groups(inside, span.known.children, children, task.limit),
     has_due_size(inside, span.known.children, children, task.limit)
+  require keeps_folders(
+    task.trees[now.done..span.start],
+    task.previous,
+    members(between),
+    task.limit,
+  )
+  require keeps_folders(inside, span.known.children, members(children), task.limit)
   require is_placed(children, span.known.range, placed, task.limit)
 
   claim is_refilled(task, Filled { at: now.at + 1, done: span.end, nodes })
@@ -307,6 +315,8 @@ proof fn refill_takes_group<K: Ordered, V>(
   healthy_is_placed(task.trees, span.known, children, placed, task.limit)
   prove levels(task.previous) >= levels_of(task.previous[now.at]) > 0
   keeps_one_more(task, now, between, placed)
+  prove identical(members(placed), members(children))
+  span_keeps_folders(task, now, span, members(between), members(placed))
 }
 
 proof fn keeps_one_more<K: Ordered, V>(
@@ -331,6 +341,11 @@ proof fn refill_ends<K: Ordered, V>(task: Refill<K, V>, now: Filled<K, V>, rest:
 
   require is_refilled(task, now), now.at == task.previous.size, 0 <= now.done <= task.trees.size
   require are_items_of(task.trees[now.done..], rest)
+  require keeps_folders(task.trees[now.done..], task.previous, members(rest), task.limit)
+
+  claim keeps_folders(task.trees, task.previous, members(nodes), task.limit) by {
+    folders_join(task, now.done, task.trees.size, members(now.nodes), members(rest))
+  }
 
   claim is_row(nodes, task.bounds), identical(without_groups(nodes), shapes_of(task.trees))
   claim keeps_all_groups(task.trees, task.previous, nodes, task.limit)
