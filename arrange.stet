@@ -16,6 +16,7 @@ fn arrange<K: Ordered + Copy + Owned, V: Copy + Owned>(
   rules: Rules<K>,
 ) -> List<Node<K, V>> {
   proved require are_sorted(trees), nests(previous, Range<K> {})
+  proved require ties_fit(trees, rules.limit)
   claim result.size <= rules.limit and all_follow(result, rules)
   claim identical(without_groups(result), shapes_of(trees))
   claim is_row(result, Range<K> {})
@@ -26,6 +27,7 @@ fn arrange<K: Ordered + Copy + Owned, V: Copy + Owned>(
 
   // allow(may-not-terminate): each call goes one level down the user's tree or the previous groups.
   var nodes = refill(trees, previous, everything, rules)
+  proof ties_carry_over(trees, rules.limit)
   while nodes.size == 1 and edit nodes[0] is :group(only) {
     invariant keeps_groups(trees, previous, nodes, rules.limit)
     invariant keeps_folders(trees, previous, members(nodes), rules.limit)
@@ -49,6 +51,7 @@ fn refill<K: Ordered + Copy + Owned, V: Copy + Owned>(
   rules: Rules<K>,
 ) -> List<Node<K, V>> {
   proved require are_sorted(trees), nests(previous, bounds), trees.all(tree => bounds.has(tree.key))
+  proved require ties_fit(trees, rules.limit)
   claim all_follow(result, rules)
   claim identical(without_groups(result), shapes_of(trees))
   claim is_row(result, bounds)
@@ -85,6 +88,7 @@ fn refill<K: Ordered + Copy + Owned, V: Copy + Owned>(
   rest = to_items(trees[done..], previous, rules)
   proof refill_ends(task, last, rest)
   nodes.append(rest)
+  proof ties_carry_over(trees, rules.limit)
   settle(nodes, height(previous), bounds, rules)
 }
 
@@ -105,6 +109,7 @@ fn to_items<K: Ordered + Copy + Owned, V: Copy + Owned>(
   rules: Rules<K>,
 ) -> List<Node<K, V>> {
   proved require are_sorted(trees), nests(previous, Range<K> {})
+  proved require ties_fit(trees, rules.limit)
   claim all_follow(result, rules)
   claim are_items_of(trees, result)
   claim keeps_folders(trees, previous, members(result), rules.limit)
@@ -139,7 +144,7 @@ fn settle<K: Ordered + Copy + Owned, V: Copy + Owned>(
   rules: Rules<K>,
 ) -> List<Node<K, V>> {
   proved require all_follow(nodes, rules)
-  proved require is_row(nodes, bounds)
+  proved require is_row(nodes, bounds), can_pack(nodes, rules.limit)
   claim all_follow(result, rules)
   claim preserves(old nodes, result, rules.limit)
   claim is_row(result, bounds)
@@ -164,6 +169,7 @@ fn settle<K: Ordered + Copy + Owned, V: Copy + Owned>(
       } else if inserted.children.size < cuts.min_size(rules.limit) {
         loose.append(take inserted.children)
       } else {
+        proof open_part_is_row(row, now)
         stretch = Range { start, end: inserted.range.start }
 
         // allow(may-not-terminate): gather settles its nodes one level lower.
@@ -194,7 +200,7 @@ fn gather<K: Ordered + Copy + Owned, V: Copy + Owned>(
   rules: Rules<K>,
 ) -> List<Node<K, V>> {
   proved require all_follow(loose, rules)
-  proved require is_row(loose, stretch)
+  proved require is_row(loose, stretch), can_pack(loose, rules.limit)
   claim all_follow(result, rules)
   claim preserves(old loose, result, rules.limit)
   claim is_row(result, stretch)
@@ -228,12 +234,13 @@ fn pack<K: Ordered + Copy + Owned, V: Copy + Owned>(
   rules: Rules<K>,
 ) -> List<Node<K, V>> {
   proved require all_follow(nodes, rules)
-  proved require is_row(nodes, bounds)
+  proved require is_row(nodes, bounds), can_pack(nodes, rules.limit)
   claim all_follow(result, rules)
   claim preserves(old nodes, result, rules.limit)
   claim is_row(result, bounds)
 
   ratings = List.filled_by(nodes.size - 1, i => rate_gap(nodes[i], nodes[i + 1], rules.style))
+  proof row_can_be_cut(nodes, ratings, rules.limit)
   places = cuts.choose(ratings, rules.limit)
   var packed = List<Node<K, V>>(), piece = List<Node<K, V>>(), start = copy bounds.start, next = 1
   spec row = Row { nodes, bounds, limit: rules.limit }
@@ -284,6 +291,10 @@ fn enclose<K: Ordered + Copy + Owned, V: Copy + Owned>(
 
 // Returns none between equal keys, which have to stay together.
 fn rate_gap<K: Ordered, V>(left: Node<K, V>, right: Node<K, V>, style: Style<K>) -> Int? {
+  claim if result is none and is_sound(left) and is_sound(right) and precedes(left, right) {
+    are_tied(left, right)
+  }
+
   before = last_key(left)
   after = first_key(right)
   if before == after { none } else { style.rate(before, after) }
@@ -311,14 +322,18 @@ fn boundary<K: Ordered + Copy + Owned, V>(
   }
 }
 
-fn first_key<K, V>(node: Node<K, V>) -> read K {
+fn first_key<K: Ordered, V>(node: Node<K, V>) -> read K {
+  claim if is_sound(node) { may_have(node, result) }
+
   match node {
     :item(item) => item.key
     :group(inserted) => first_key(inserted.children[0])
   }
 }
 
-fn last_key<K, V>(node: Node<K, V>) -> read K {
+fn last_key<K: Ordered, V>(node: Node<K, V>) -> read K {
+  claim if is_sound(node) { may_have(node, result) }
+
   match node {
     :item(item) => item.key
     :group(inserted) => last_key(inserted.children[inserted.children.size - 1])

@@ -4,6 +4,8 @@
 // none if it mustn't be cut. A list of cuts starts with 0 and ends with n, and each two cuts in a
 // row enclose one piece.
 
+part proofs/queue
+
 // With a limit of 1, no amount of grouping would make a row shorter.
 pub type Limit = Int where it >= 2
 
@@ -13,12 +15,45 @@ const unevenness_points = 100
 // A group with fewer children than this is too sparse.
 pub fn min_size(limit: Limit) -> Int { max(2, limit.ceil_div(4)) }
 
-// Returns the cuts for a row that's longer than the limit. There must be a gap that can be cut
-// among any `limit` gaps in a row.
+// There's a gap that can be cut among any `limit` gaps in a row.
+pub spec fn can_cut(ratings: [Int?], limit: Int) -> Bool {
+  every start in 0..=ratings.size - limit { not is_closed(ratings, start, start + limit) }
+}
+
+pub spec fn is_closed(ratings: [Int?], start: Int, end: Int) -> Bool {
+  every gap, rating in ratings {
+    if start <= gap < end { rating is none }
+  }
+}
+
+// The pieces cover the row, and there are fewer of them than it has children.
+pub spec fn are_cuts(cuts: [Int], ratings: [Int?], limit: Int) -> Bool {
+  2 <= cuts.size <= ratings.size + 1
+    and cuts[0] == 0
+    and cuts[cuts.size - 1] == ratings.size + 1
+    and every i in 1..cuts.size { is_piece(cuts[i - 1], cuts[i], ratings, limit) }
+}
+
+pub spec fn is_piece(start: Int, end: Int, ratings: [Int?], limit: Int) -> Bool {
+  can_start(start, ratings) and start < end <= min(start + limit, ratings.size + 1)
+}
+
+pub spec fn can_start(at: Int, ratings: [Int?]) -> Bool {
+  at == 0 or (0 < at <= ratings.size and ratings[at - 1] is not none)
+}
+
+// Returns the cuts for a row that's longer than the limit.
 pub fn choose(ratings: [Int?], limit: Limit) -> List<Int> {
   require ratings.size >= limit
+  proved require can_cut(ratings, limit)
+  claim are_cuts(result, ratings, limit)
+  claim terminates
+
+  // A cost has 128 bits, which extreme ratings in a row of about a billion could overflow.
+  claim never panics except [Prices.add_piece, Prices.add_cut]
 
   size = ratings.size + 1
+  prove not is_closed(ratings, 0, limit)
   plan = plan_for(size, limit)
   var prices = Prices {
     limit,
@@ -30,7 +65,9 @@ pub fn choose(ratings: [Int?], limit: Limit) -> List<Int> {
   // After 66 doublings a cut costs more than any two ratings differ, and equal keys must be in the
   // way.
   var cuts = cheapest(ratings, prices), surcharge: i128 = 1
-  for _ in 0..66 {
+  for _round in 0..66 {
+    invariant surcharge == 1 << _round and -(1 << 63) <= prices.per_cut <= (1 << 63) + surcharge
+
     if cuts.size - 1 <= plan.max_pieces { break }
     prices.per_cut += surcharge
     surcharge *= 2
@@ -46,6 +83,9 @@ data Plan { pieces: Int, max_pieces: Int }
 // Plans for as few levels as hold the row with groups three quarters full, which leaves them room
 // to grow. The levels share the load equally, as far as that leaves groups half full.
 fn plan_for(size: Int, limit: Limit) -> Plan {
+  proved require limit < size <= 1 << 57
+  claim 2 <= result.pieces <= size
+
   roomy = limit - limit / 4
   var levels = 2, max_pieces: Int = limit
   while max_pieces < size.ceil_div(roomy) {
@@ -61,6 +101,8 @@ fn plan_for(size: Int, limit: Limit) -> Plan {
 // The rating of the worst gap among the best `count`. Charging that for each cut keeps high ratings
 // from buying more cuts than were planned, and low ones from buying fewer.
 fn going_rate(ratings: [Int?], count: Int) -> Int {
+  proved require count >= 1 and any rating in ratings { rating is not none }
+
   var rated = ratings.filter_map(rating => rating)
   rated.sort()
   rated[max(0, rated.size - count)]
@@ -95,12 +137,43 @@ data Start { at: Int, cost: Cost, best_from: Int }
 // A piece's cost is convex in its size. So once a later start beats an earlier one, it does so for
 // all later ends, and a queue can hold just the starts that will have a turn at being the best.
 fn cheapest(ratings: [Int?], prices: Prices) -> List<Int> {
+  proved require ratings.size >= prices.limit and can_cut(ratings, prices.limit)
+  claim are_cuts(result, ratings, prices.limit)
+
   size = ratings.size + 1
   var start_of = List.filled(size + 1, 0), starts = Deque<Start>()
   starts.push_back(Start { at: 0, cost: Cost { lacking: 0, points: 0 }, best_from: 1 })
   for end in 1..=size {
-    while starts.size > 1 and starts[1].best_from <= end { _ = starts.pop_front() }
+    invariant is_queue(starts.items(), end, ratings, prices.limit)
+    invariant start_of.size == size + 1
+      and every done in 1..end { is_piece(start_of[done], done, ratings, prices.limit) }
+
+    // The first two children never get a piece each, which is why the row gets shorter.
+    invariant if end == 1 {
+      starts.size == 1 and starts[0].cost.lacking == 0 and starts[0].best_from == 1
+    }
+
+    invariant if end == 2 {
+      starts[0].at == 0 and (starts.size == 1 or starts[1].best_from > 2)
+    }
+
+    invariant start_of[2] == 0
+
+    spec queued = starts.items()
+    while starts.size > 1 and starts[1].best_from <= end {
+      invariant is_queue(starts.items(), end, ratings, prices.limit)
+      invariant if end <= 2 { identical(starts.items(), queued) }
+
+      _ = starts.pop_front()
+    }
+
     best = starts[0]
+    prove end <= best.at + prices.limit by {
+      if best.at + prices.limit <= ratings.size {
+        prove not is_closed(ratings, best.at, best.at + prices.limit)
+      }
+    }
+
     start_of[end] = best.at
     if end < size and ratings[end - 1] is some(rating) {
       cost = prices.add_cut(prices.add_piece(best.cost, end - best.at), rating)
@@ -110,6 +183,10 @@ fn cheapest(ratings: [Int?], prices: Prices) -> List<Int> {
 
   var cuts: List<Int> = [size], at = size
   while at > 0 {
+    invariant 0 <= at <= size and cuts.size >= 1 and cuts[0] == size and cuts[cuts.size - 1] == at
+    invariant every i in 1..cuts.size { is_piece(cuts[i], cuts[i - 1], ratings, prices.limit) }
+    invariant cuts.size + at <= if at < 2 { size } else { size + 1 }
+
     at = start_of[at]
     cuts.push(at)
   }
@@ -119,8 +196,25 @@ fn cheapest(ratings: [Int?], prices: Prices) -> List<Int> {
 
 // Adds a start to the queue, and drops those that it beats before they have had their turn.
 fn enqueue(edit starts: Deque<Start>, new: Start, prices: Prices) {
+  spec queued = (old starts).items()
+
+  proved require 0 <= new.at <= 1 << 57 and prices.limit <= 1 << 57 and new.best_from == new.at + 1
+  proved require hands_over(queued, prices.limit)
+    and every start in queued { 0 <= start.at < new.at }
+  claim 0 < starts.size <= queued.size + 1 and starts[starts.size - 1].at == new.at
+  claim identical(starts.items()[..starts.size - 1], queued[..starts.size - 1])
+  claim hands_over(starts.items(), prices.limit)
+  claim if has_next_turn(queued, new, prices.limit) {
+    starts.size == 2 and starts[1].best_from > new.best_from
+  }
+
   var best_from = new.best_from
   while starts.last() is some(last) {
+    invariant best_from == new.best_from
+      and starts.size <= queued.size
+      and identical(starts.items(), queued[..starts.size])
+    invariant if has_next_turn(queued, new, prices.limit) { starts.size == 1 }
+
     best_from = first_win(new, last, prices)
     if best_from > max(last.best_from, new.best_from) { break }
     _ = starts.pop_back()
@@ -133,8 +227,18 @@ fn enqueue(edit starts: Deque<Start>, new: Start, prices: Prices) {
 // The first end for which `later` is the better start. That's at the latest when a piece from
 // `earlier` would be over the limit.
 fn first_win(later: Start, earlier: Start, prices: Prices) -> Int {
+  spec last = earlier.at + prices.limit
+
+  proved require 0 <= earlier.at < later.at <= 1 << 57 and prices.limit <= 1 << 57
+  claim later.at < result <= max(later.at, last) + 1
+  claim result > last
+    or lacking(later, result, prices.limit) <= lacking(earlier, result, prices.limit)
+
   var low = later.at + 1, high = earlier.at + prices.limit + 1
   while low < high {
+    invariant high > last
+      or lacking(later, high, prices.limit) <= lacking(earlier, high, prices.limit)
+
     end = low + (high - low) / 2
     if prices.add_piece(later.cost, end - later.at)
         < prices.add_piece(earlier.cost, end - earlier.at) {

@@ -3,7 +3,14 @@
 
 pub module
 
-part arrange, rules, stability, proofs/folders, proofs/lemmas, proofs/refill, proofs/rows
+part arrange
+part rules
+part stability
+part proofs/folders
+part proofs/lemmas
+part proofs/refill
+part proofs/rows
+part proofs/ties
 
 import json { Json }
 import ./cuts

@@ -132,6 +132,7 @@ spec data Progress<K, V> { at: Int, done: List<Node<K, V>>, start: K?, open: Lis
 spec fn is_partway<K: Ordered, V>(row: Row<K, V>, now: Progress<K, V>) -> Bool {
   opaque
   0 <= now.at <= row.nodes.size
+    and can_pack(row.nodes, row.limit)
     and preserves(row.nodes, now.done + now.open + row.nodes[now.at..], row.limit)
     and is_row(now.done, row.bounds)
     and is_row(now.open + row.nodes[now.at..], Range { start: now.start, end: row.bounds.end })
@@ -140,13 +141,17 @@ spec fn is_partway<K: Ordered, V>(row: Row<K, V>, now: Progress<K, V>) -> Bool {
 }
 
 proof fn row_begins<K: Ordered, V>(row: Row<K, V>) {
-  require is_row(row.nodes, row.bounds)
+  require is_row(row.nodes, row.bounds), can_pack(row.nodes, row.limit)
   claim is_partway(row, Progress<K, V> { at: 0, done: [], start: row.bounds.start, open: [] })
 }
 
 proof fn open_part_is_row<K: Ordered, V>(row: Row<K, V>, now: Progress<K, V>) {
   require is_partway(row, now), 0 <= now.at <= row.nodes.size
   claim is_row(now.open, Range { start: now.start, end: row.bounds.end })
+  claim can_pack(now.open, row.limit) by {
+    part_can_pack(now.done, now.open, row.nodes[now.at..], row.limit)
+  }
+
   claim if now.at < row.nodes.size {
     every earlier in now.open { precedes(earlier, row.nodes[now.at]) }
   }
