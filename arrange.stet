@@ -22,15 +22,18 @@ fn arrange<K: Ordered + Copy + Owned, V: Copy + Owned>(
   claim is_row(result, Range<K> {})
   claim keeps_groups(trees, previous, result, rules.limit)
   claim keeps_folders(trees, previous, members(result), rules.limit)
+  claim terminates
+  decreases (weight(trees), 2, 0)
 
   everything = Range<K> {}
 
-  // allow(may-not-terminate): each call goes one level down the user's tree or the previous groups.
+  // allow(deep-input): each call goes one level down the user's tree or the previous groups.
   var nodes = refill(trees, previous, everything, rules)
   proof ties_carry_over(trees, rules.limit)
   while nodes.size == 1 and edit nodes[0] is :group(only) {
     invariant keeps_groups(trees, previous, nodes, rules.limit)
     invariant keeps_folders(trees, previous, members(nodes), rules.limit)
+    decreases levels(nodes)
 
     proof holds_every_tree(trees, only.children, only.range)
     children = replace(edit only.children, [])
@@ -58,6 +61,7 @@ fn refill<K: Ordered + Copy + Owned, V: Copy + Owned>(
   claim keeps_all_groups(trees, previous, result, rules.limit)
   claim has_due_size(trees, previous, result, rules.limit)
   claim keeps_folders(trees, previous, members(result), rules.limit)
+  decreases (weight(trees), 1, levels(previous))
 
   var nodes = List<Node<K, V>>(), done = 0
   spec task = Refill { trees, previous, bounds, limit: rules.limit }
@@ -73,6 +77,7 @@ fn refill<K: Ordered + Copy + Owned, V: Copy + Owned>(
     end = if known.range.end is some(key) { count_below(trees, key) } else { trees.size }
     spec span = Span { known, start, end }
     proof span_is_next(task, now, span)
+    proof slices_weigh_less(trees, done, start, end)
     between = to_items(trees[done..start], previous, rules)
     children = refill(trees[start..end], known.children, known.range, rules)
     spec refilled = children
@@ -85,6 +90,7 @@ fn refill<K: Ordered + Copy + Owned, V: Copy + Owned>(
   }
 
   spec last = Filled { at: previous.size, done, nodes }
+  proof slices_weigh_less(trees, 0, done, trees.size)
   rest = to_items(trees[done..], previous, rules)
   proof refill_ends(task, last, rest)
   nodes.append(rest)
@@ -113,6 +119,7 @@ fn to_items<K: Ordered + Copy + Owned, V: Copy + Owned>(
   claim all_follow(result, rules)
   claim are_items_of(trees, result)
   claim keeps_folders(trees, previous, members(result), rules.limit)
+  decreases (weight(trees), 0, 0)
 
   var nodes = List<Node<K, V>>()
   for at, tree in trees {
@@ -143,12 +150,15 @@ fn settle<K: Ordered + Copy + Owned, V: Copy + Owned>(
   bounds: Range<K>,
   rules: Rules<K>,
 ) -> List<Node<K, V>> {
-  proved require all_follow(nodes, rules)
+  proved require all_follow(nodes, rules), level >= 0
   proved require is_row(nodes, bounds), can_pack(nodes, rules.limit)
   claim all_follow(result, rules)
   claim preserves(old nodes, result, rules.limit)
   claim is_row(result, bounds)
   claim if level == 0 or is_settled(old nodes, level, rules.limit) { identical(result, old nodes) }
+  claim if levels(old nodes) <= level { levels(result) <= level }
+  claim terminates
+  decreases (level, 1)
 
   if level == 0 { return nodes }
   var settled = List<Node<K, V>>(), loose = List<Node<K, V>>(), start = copy bounds.start
@@ -157,6 +167,10 @@ fn settle<K: Ordered + Copy + Owned, V: Copy + Owned>(
   for at, node in take nodes {
     invariant is_partway(row, Progress { at, done: settled, start, open: loose })
     invariant all_follow(settled, rules) and all_follow(loose, rules)
+    invariant if levels(old nodes) <= level {
+      are_below(settled, level + 1) and are_below(loose, level)
+    }
+
     invariant if is_settled(old nodes, level, rules.limit) {
       loose.is_empty() and identical(settled, (old nodes)[..at])
     }
@@ -172,7 +186,7 @@ fn settle<K: Ordered + Copy + Owned, V: Copy + Owned>(
         proof open_part_is_row(row, now)
         stretch = Range { start, end: inserted.range.start }
 
-        // allow(may-not-terminate): gather settles its nodes one level lower.
+        // allow(deep-input): gather settles its nodes one level lower.
         gathered = gather(replace(edit loose, []), level, stretch, rules)
         proof row_keeps_group(row, now, gathered)
         settled.append(gathered)
@@ -199,12 +213,15 @@ fn gather<K: Ordered + Copy + Owned, V: Copy + Owned>(
   stretch: Range<K>,
   rules: Rules<K>,
 ) -> List<Node<K, V>> {
-  proved require all_follow(loose, rules)
+  proved require all_follow(loose, rules), level > 0
   proved require is_row(loose, stretch), can_pack(loose, rules.limit)
   claim all_follow(result, rules)
   claim preserves(old loose, result, rules.limit)
   claim is_row(result, stretch)
   claim if (old loose).is_empty() { result.is_empty() }
+  claim if levels(old loose) < level { levels(result) <= level }
+  claim terminates
+  decreases (level, 0)
 
   if loose.is_empty() { return loose }
   nodes = settle(loose, level - 1, stretch, rules)
@@ -233,11 +250,12 @@ fn pack<K: Ordered + Copy + Owned, V: Copy + Owned>(
   bounds: Range<K>,
   rules: Rules<K>,
 ) -> List<Node<K, V>> {
-  proved require all_follow(nodes, rules)
+  proved require all_follow(nodes, rules), nodes.size > rules.limit
   proved require is_row(nodes, bounds), can_pack(nodes, rules.limit)
   claim all_follow(result, rules)
   claim preserves(old nodes, result, rules.limit)
   claim is_row(result, bounds)
+  claim result.size < old nodes.size and levels(result) <= levels(old nodes) + 1
 
   ratings = List.filled_by(nodes.size - 1, i => rate_gap(nodes[i], nodes[i + 1], rules.style))
   proof row_can_be_cut(nodes, ratings, rules.limit)
@@ -248,6 +266,9 @@ fn pack<K: Ordered + Copy + Owned, V: Copy + Owned>(
   for at, node in take nodes {
     invariant is_partway(row, Progress { at, done: packed, start, open: piece })
     invariant all_follow(packed, rules) and all_follow(piece, rules)
+    invariant are_below(packed, levels(old nodes) + 2) and are_below(piece, levels(old nodes) + 1)
+    invariant 1 <= next < places.size and packed.size == next - 1 and at <= places[next]
+    invariant piece.size == at - places[next - 1]
 
     if at == places[next] {
       spec now = Progress { at, done: packed, start, open: piece }
@@ -284,6 +305,7 @@ fn enclose<K: Ordered + Copy + Owned, V: Copy + Owned>(
   claim if is_row(old nodes, range) { is_row(result, range) }
   claim result.size == min(old nodes.size, 1)
   claim if old nodes.size >= 2 { is_group_of(old nodes, range, result) }
+  claim levels(result) <= levels(old nodes) + 1
 
   if nodes.size < 2 { return nodes }
   [:group(Group { label: rules.style.label(range), range, children: nodes })]

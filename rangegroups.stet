@@ -93,6 +93,7 @@ pub fn group<K: Ordered + Copy + Owned, V: Copy + Owned>(
   claim if succeeds { is_row(result, Range<K> {}) }
   claim if succeeds { all_labeled(result, style) }
   claim succeeds == (are_sorted(trees) and ties_fit(trees, limit))
+  claim terminates
 
   regroup(trees, List<Node<K, V>>(), limit, style)
 }
@@ -119,6 +120,7 @@ pub fn regroup<K: Ordered + Copy + Owned, V: Copy + Owned>(
   claim if fails :unsorted(_) { not are_sorted(trees) }
   claim if fails :too_many_equal_keys(_) { not ties_fit(trees, limit) }
   claim if fails :damaged_previous { not nests(previous, Range<K> {}) }
+  claim terminates
 
   var path = List<Int>()
   check_trees(trees, limit, edit path)

@@ -72,3 +72,25 @@ proof fn key_is_in_its_group<K: Ordered, V>(nodes: [Node<K, V>], key: K) {
     only_between(nodes, key, at, at + 1)
   }
 }
+
+spec fn are_below<K, V>(nodes: [Node<K, V>], level: Int) -> Bool {
+  every node in nodes { levels_of(node) < level }
+}
+
+// How many of the user's nodes there are, which is what the recursion runs out of.
+spec fn weight<K, V>(trees: [Tree<K, V>]) -> Int {
+  claim result >= 0
+
+  trees.sum(tree => weight_of(tree))
+}
+
+spec fn weight_of<K, V>(tree: Tree<K, V>) -> Int {
+  claim result > 0
+
+  1 + tree.children.sum(child => weight_of(child))
+}
+
+proof fn slices_weigh_less<K, V>(trees: [Tree<K, V>], start: Int, middle: Int, end: Int) {
+  require 0 <= start <= middle <= end <= trees.size
+  claim weight(trees[start..middle]) + weight(trees[middle..end]) <= weight(trees)
+}
