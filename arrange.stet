@@ -178,7 +178,7 @@ fn settle<K: Ordered + Copy + Owned, V: Copy + Owned>(
     spec now = Progress { at, done: settled, start, open: loose }
     proof row_goes_on(row, now)
     match take node {
-      :group(inserted) => if height(inserted.children) + 1 < level {
+      :group(inserted) => if height(inserted.children) < level - 1 {
         loose.push(:group(inserted))
       } else if inserted.children.size < cuts.min_size(rules.limit) {
         loose.append(take inserted.children)
@@ -269,6 +269,9 @@ fn pack<K: Ordered + Copy + Owned, V: Copy + Owned>(
     invariant are_below(packed, levels(old nodes) + 2) and are_below(piece, levels(old nodes) + 1)
     invariant 1 <= next < places.size and packed.size == next - 1 and at <= places[next]
     invariant piece.size == at - places[next - 1]
+    invariant if at > 0 {
+      piece.size > 0 and identical(piece[piece.size - 1], (old nodes)[at - 1])
+    }
 
     if at == places[next] {
       spec now = Progress { at, done: packed, start, open: piece }
@@ -313,6 +316,8 @@ fn enclose<K: Ordered + Copy + Owned, V: Copy + Owned>(
 
 // Returns none between equal keys, which have to stay together.
 fn rate_gap<K: Ordered, V>(left: Node<K, V>, right: Node<K, V>, style: Style<K>) -> Int? {
+  proved require is_useful(left), is_useful(right)
+  claim if are_tied(left, right) { result is none }
   claim if result is none and is_sound(left) and is_sound(right) and precedes(left, right) {
     are_tied(left, right)
   }
@@ -328,24 +333,28 @@ fn boundary<K: Ordered + Copy + Owned, V>(
   right: Node<K, V>,
   style: Style<K>,
 ) -> K {
-  claim if precedes(left, right) { ends_by(left, result) and starts_from(right, result) }
+  proved require precedes(left, right), not are_tied(left, right)
+  claim ends_by(left, result) and starts_from(right, result)
 
   match (left, right) {
     (_, :group(after)) => after.range.start else panic("only a first group has an open start")
     (:group(before), _) => before.range.end else panic("only a last group has an open end")
     (:item(before), :item(after)) => {
+      // A style is asked only about two keys in rising order, so a bad boundary is its own fault.
+      prove before.key < after.key
       key = style.boundary(before.key, after.key)
-      if not (before.key < key <= after.key) {
-        panic("a style's boundary must be above the first key, and not above the second")
-      }
-
-      key
+      if before.key < key <= after.key { key } else { bad_boundary() }
     }
   }
 }
 
+fn bad_boundary() -> never {
+  panic("a style's boundary must be above the first key, and not above the second")
+}
+
 fn first_key<K: Ordered, V>(node: Node<K, V>) -> read K {
-  claim if is_sound(node) { may_have(node, result) }
+  proved require is_useful(node)
+  claim if node is :item(_) or is_sound(node) { may_have(node, result) }
 
   match node {
     :item(item) => item.key
@@ -354,7 +363,8 @@ fn first_key<K: Ordered, V>(node: Node<K, V>) -> read K {
 }
 
 fn last_key<K: Ordered, V>(node: Node<K, V>) -> read K {
-  claim if is_sound(node) { may_have(node, result) }
+  proved require is_useful(node)
+  claim if node is :item(_) or is_sound(node) { may_have(node, result) }
 
   match node {
     :item(item) => item.key

@@ -34,6 +34,8 @@ fn rate(before: Dated, after: Dated) -> Int {
 }
 
 fn boundary(before: Dated, after: Dated) -> Dated {
+  claim if before < after { before < result <= after }
+
   date = after.date
   match period_between(before.date, date) {
     some(:year) => Dated { date: Date { year: date.year, month: 1, day: 1 } }

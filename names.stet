@@ -26,23 +26,27 @@ pub fn key(name: Str) -> Text {
 // The marks of other scripts are often vowels, so only Latin, Greek and Cyrillic lose theirs.
 fn is_accent(char: Char) -> Bool { 0x300 <= Int(char) <= 0x36f }
 
-fn rate(before: Text, after: Text) -> Int { -points_per_char * shared_chars(before, after) }
+fn rate(before: Text, after: Text) -> Int {
+  -points_per_char * before.first_bytes(shared_bytes(before, after)).char_count()
+}
 
 // The shortest start of `after` that's above `before`.
 fn boundary(before: Text, after: Text) -> Text {
-  to_text(after.char_list()[..=shared_chars(before, after)])
+  claim if before < after { before < result <= after }
+
+  var end = shared_bytes(before, after) + 1
+  while end < after.size and not after.is_boundary(end) { end += 1 }
+  after.first_bytes(end)
 }
 
-fn shared_chars(before: Str, after: Str) -> Int {
+fn shared_bytes(before: Str, after: Str) -> Int {
+  claim 0 <= result <= min(before.size, after.size)
+    and before.bytes[..result] == after.bytes[..result]
+  claim result == min(before.size, after.size) or before[result] != after[result]
+
   var shared = 0
   while shared < min(before.size, after.size) and before[shared] == after[shared] { shared += 1 }
-  before.first_bytes(shared).char_count()
-}
-
-fn to_text(chars: [Char]) -> Text {
-  var text = ""
-  for char in chars { text.push_char(char) }
-  text
+  shared
 }
 
 // A label's last part stands for all the keys that start with it, so "Ma to Me" has "Mexico".

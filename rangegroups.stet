@@ -91,7 +91,7 @@ pub fn group<K: Ordered + Copy + Owned, V: Copy + Owned>(
   claim if succeeds { result.size <= limit and all_fit(result, limit) }
   claim if succeeds { identical(without_groups(result), shapes_of(trees)) }
   claim if succeeds { is_row(result, Range<K> {}) }
-  claim if succeeds { all_labeled(result, style) }
+  claim if succeeds { all_useful(result) and all_labeled(result, style) }
   claim succeeds == (are_sorted(trees) and ties_fit(trees, limit))
   claim terminates
 
@@ -109,7 +109,7 @@ pub fn regroup<K: Ordered + Copy + Owned, V: Copy + Owned>(
   claim if succeeds { result.size <= limit and all_fit(result, limit) }
   claim if succeeds { identical(without_groups(result), shapes_of(trees)) }
   claim if succeeds { is_row(result, Range<K> {}) }
-  claim if succeeds { all_labeled(result, style) }
+  claim if succeeds { all_useful(result) and all_labeled(result, style) }
 
   // Healthy groups stay. An earlier result is always a row, so then they stay in every folder.
   claim if succeeds { keeps_groups(trees, previous, result, limit) }
@@ -121,6 +121,15 @@ pub fn regroup<K: Ordered + Copy + Owned, V: Copy + Owned>(
   claim if fails :too_many_equal_keys(_) { not ties_fit(trees, limit) }
   claim if fails :damaged_previous { not nests(previous, Range<K> {}) }
   claim terminates
+
+  // In the last three functions, all that's left is an overflow, which takes a vast tree.
+  claim never panics except [
+    bad_boundary,
+    cuts.Prices.add_piece,
+    cuts.Prices.add_cut,
+    height,
+    "deep recursion",
+  ]
 
   var path = List<Int>()
   check_trees(trees, limit, edit path)

@@ -44,6 +44,19 @@ pub spec fn fits<K, V>(node: Node<K, V>, limit: Int) -> Bool {
   }
 }
 
+// No group here or below is a wasted click, with one child or none.
+pub spec fn all_useful<K, V>(nodes: [Node<K, V>]) -> Bool {
+  every node in nodes { is_useful(node) }
+}
+
+pub spec fn is_useful<K, V>(node: Node<K, V>) -> Bool {
+  match node {
+    :item(item) => item.children.all(child => is_useful(child))
+    :group(inserted) =>
+      inserted.children.size >= 2 and inserted.children.all(child => is_useful(child))
+  }
+}
+
 // Every group here or below has the label that the style gives its range.
 pub spec fn all_labeled<K, V>(nodes: [Node<K, V>], style: Style<K>) -> Bool {
   every node in nodes { is_labeled(node, style) }

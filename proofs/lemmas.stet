@@ -4,7 +4,7 @@ part of rangegroups
 
 // What holds of a node from when it's made, wherever it's then put.
 spec fn all_follow<K, V>(nodes: [Node<K, V>], rules: Rules<K>) -> Bool {
-  all_fit(nodes, rules.limit) and all_labeled(nodes, rules.style)
+  all_fit(nodes, rules.limit) and all_useful(nodes) and all_labeled(nodes, rules.style)
 }
 
 proof fn same_shapes<K, V>(first: [Tree<K, V>], second: [Tree<K, V>]) {

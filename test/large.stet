@@ -1,5 +1,5 @@
 // Groups and regroups far more than anyone could browse, with small and large limits.
-import rangegroups { Node, Tree }
+import rangegroups { Node, Style, Tree }
 import rangegroups/names
 
 fn files(count: Int, step: Int) -> List<Tree<Text, Int>> {
@@ -15,6 +15,10 @@ fn widest(nodes: [Node<Text, Int>]) -> Int {
   most
 }
 
+fn extreme_rate(_before: Text, after: Text) -> Int {
+  if after.ends_with("000") { Int.max_value() } else { Int.min_value() }
+}
+
 fn main() {
   before = files(200_000, 6)
   after = files(200_000, 5)
@@ -28,6 +32,14 @@ fn main() {
     )
     if max(widest(grouped), widest(regrouped)) > limit { panic("a node is over the limit") }
     if rangegroups.ungroup(regrouped) != after { panic("ungrouping gave another tree") }
+  }
+
+  // The proofs leave out an overflow in the costs of cuts, which these ratings make largest.
+  extreme = Style { ..names.style(), rate: extreme_rate }
+  for limit in [500, 150_000] {
+    if widest(rangegroups.group(before, limit, extreme)) > limit {
+      panic("a node is over the limit")
+    }
   }
 
   var nested = files(30, 1)

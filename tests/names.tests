@@ -50,6 +50,20 @@ test "a label that's a letter shorter is worth moving a cut by up to half a grou
   expect first_group_size(each(5, 19)) == 12
 }
 
-test "a boundary falls between any two texts" (a: Text, b: Text) {
-  if a < b { expect a < names.style().boundary(a, b) <= b }
+fn boundary(before: Text, after: Text) -> Text { names.style().boundary(before, after) }
+
+test boundary {
+  "Mary", "Nadia" => "N"
+  "Mary", "Mead"  => "Me"
+  "Ma", "Mary"    => "Mar"
+  "", "語学"      => "語"
+  "Mé", "Mêlée"   => "Mê"
+}
+
+test "a boundary falls between any two texts, and is as short as it can be" (a: Text, b: Text) {
+  if a >= b { return }
+  var key = boundary(a, b)
+  expect a < key <= b
+  _ = key.pop()
+  expect key <= a
 }
