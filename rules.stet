@@ -181,3 +181,19 @@ pub proof fn key_leads_one_way<K: Ordered, V>(nodes: [Node<K, V>], range: Range<
     }
   }
 }
+
+// A result of `group` or `regroup` is a row, so it's never refused as the previous grouping.
+pub proof fn row_can_be_previous<K: Ordered, V>(nodes: [Node<K, V>], range: Range<K>) {
+  require is_row(nodes, range)
+  claim nests(nodes, range)
+
+  prove every node in nodes {
+    match node {
+      :item(item) => nests(item.children, Range<K> {})
+      :group(inserted) => nests(inserted.children, inserted.range)
+    }
+  } by {
+    if node is :item(item) { row_can_be_previous(item.children, Range<K> {}) }
+    if node is :group(inserted) { row_can_be_previous(inserted.children, inserted.range) }
+  }
+}
