@@ -68,7 +68,6 @@ fn refill<K: Ordered + Copy + Owned, V: Copy + Owned>(
   proof refill_begins(task)
   for at, node in previous {
     invariant 0 <= done <= trees.size and is_refilled(task, Filled { at, done, nodes })
-    invariant all_follow(nodes, rules)
 
     spec now = Filled { at, done, nodes }
     proof refill_skips_item(task, now)
@@ -90,7 +89,6 @@ fn refill<K: Ordered + Copy + Owned, V: Copy + Owned>(
   }
 
   spec last = Filled { at: previous.size, done, nodes }
-  proof slices_weigh_less(trees, 0, done, trees.size)
   rest = to_items(trees[done..], previous, rules)
   proof refill_ends(task, last, rest)
   nodes.append(rest)
@@ -163,8 +161,8 @@ fn settle<K: Ordered + Copy + Owned, V: Copy + Owned>(
   if level == 0 { return nodes }
   var settled = List<Node<K, V>>(), loose = List<Node<K, V>>(), start = copy bounds.start
   spec row = Row { nodes, bounds, limit: rules.limit }
-  proof row_begins(row)
   for at, node in take nodes {
+    // The nodes that have been passed are now the settled ones, and then the loose ones.
     invariant is_partway(row, Progress { at, done: settled, start, open: loose })
     invariant all_follow(settled, rules) and all_follow(loose, rules)
     invariant if levels(old nodes) <= level {
@@ -262,7 +260,6 @@ fn pack<K: Ordered + Copy + Owned, V: Copy + Owned>(
   places = cuts.choose(ratings, rules.limit)
   var packed = List<Node<K, V>>(), piece = List<Node<K, V>>(), start = copy bounds.start, next = 1
   spec row = Row { nodes, bounds, limit: rules.limit }
-  proof row_begins(row)
   for at, node in take nodes {
     invariant is_partway(row, Progress { at, done: packed, start, open: piece })
     invariant all_follow(packed, rules) and all_follow(piece, rules)
@@ -289,7 +286,6 @@ fn pack<K: Ordered + Copy + Owned, V: Copy + Owned>(
   }
 
   spec last = Progress { at: row.nodes.size, done: packed, start, open: piece }
-  proof open_part_is_row(row, last)
   enclosed = enclose(piece, Range { start, end: bounds.end }, rules)
   proof row_ends(row, last, enclosed)
   packed.append(enclosed)

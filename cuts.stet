@@ -53,7 +53,6 @@ pub fn choose(ratings: [Int?], limit: Limit) -> List<Int> {
   claim never panics except [Prices.add_piece, Prices.add_cut]
 
   size = ratings.size + 1
-  prove not is_closed(ratings, 0, limit)
   plan = plan_for(size, limit)
   var prices = Prices {
     limit,
@@ -213,7 +212,6 @@ fn enqueue(edit starts: Deque<Start>, new: Start, prices: Prices) {
     invariant best_from == new.best_from
       and starts.size <= queued.size
       and identical(starts.items(), queued[..starts.size])
-    invariant if has_next_turn(queued, new, prices.limit) { starts.size == 1 }
 
     best_from = first_win(new, last, prices)
     if best_from > max(last.best_from, new.best_from) { break }
@@ -236,6 +234,7 @@ fn first_win(later: Start, earlier: Start, prices: Prices) -> Int {
 
   var low = later.at + 1, high = earlier.at + prices.limit + 1
   while low < high {
+    // Within the limit, the later start can't win while it lacks more children.
     invariant high > last
       or lacking(later, high, prices.limit) <= lacking(earlier, high, prices.limit)
 

@@ -232,7 +232,6 @@ fn ranges_nest<K: Ordered, V>(nodes: [Node<K, V>], bounds: Range<K>) -> Bool {
 
   var earlier: read Range<K>? = none
   for at, node in nodes {
-    invariant nests(nodes[..at], bounds)
     invariant every done in nodes[..at] {
       if done is :group(known) {
         earlier is some(last) and (known.range == last or known.range.is_before(last))

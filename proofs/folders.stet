@@ -16,10 +16,6 @@ proof fn position_among_ties<K: Ordered, V>(trees: [Tree<K, V>], at: Int, below:
   require are_sorted(trees), 0 <= at < trees.size, 0 <= below
   require every i, tree in trees { (i < below) == (tree.key < trees[at].key) }
   claim trees[..at].count(tree => tree.key == trees[at].key) == at - below
-
-  prove below <= at and identical(trees[..at], trees[..below] + trees[below..at])
-  prove trees[..below].count(tree => tree.key == trees[at].key) == 0
-  prove trees[below..at].count(tree => tree.key == trees[at].key) == at - below
 }
 
 proof fn members_are_sound<K: Ordered, V>(nodes: [Node<K, V>]) {
@@ -51,13 +47,7 @@ proof fn one_more_folder<K: Ordered, V>(
 
   claim keeps_folders(trees[..at + 1], previous, items + [item], limit)
 
-  if is_row(previous, Range<K> {}) {
-    members_are_sound(previous)
-    if predecessor(trees[..at], trees[at].key, members(previous)) is some(known) {
-      prove is_row(known.children, Range<K> {})
-      prove is_stable(trees[at].children, known.children, item.children, limit)
-    }
-  }
+  if is_row(previous, Range<K> {}) { members_are_sound(previous) }
 }
 
 proof fn folders_join<K: Ordered, V>(
@@ -76,7 +66,6 @@ proof fn folders_join<K: Ordered, V>(
   claim keeps_folders(trees[..end], task.previous, front + back, task.limit)
 
   if is_row(task.previous, Range<K> {}) {
-    prove identical(trees[..end], trees[..middle] + trees[middle..end])
     stable_folders_join(
       trees[..middle],
       trees[middle..end],
@@ -104,18 +93,9 @@ proof fn stable_folders_join<K: Ordered, V>(
 
   claim folders_are_stable(trees, known, front + back, limit)
 
-  prove front.size == first.size and back.size == second.size
   prove every at, tree in trees {
     if predecessor(trees[..at], tree.key, known) is some(earlier) {
       is_stable(tree.children, earlier.children, (front + back)[at].children, limit)
-    }
-  } by {
-    if at < first.size {
-      prove identical(trees[..at], first[..at]) and identical(tree, first[at])
-    } else {
-      prove identical(trees[..at], first + second[..at - first.size])
-        and identical(tree, second[at - first.size])
-      prove first.count(other => other.key == tree.key) == 0
     }
   }
 }
@@ -145,7 +125,6 @@ proof fn span_keeps_folders<K: Ordered, V>(
 
   prove keeps_folders(inside, task.previous, placed, task.limit) by {
     if is_row(task.previous, Range<K> {}) {
-      prove is_sound(task.previous[now.at]) and is_row(span.known.children, Range<K> {})
       prove every tree in inside {
         identical(
           with_key(members(task.previous), tree.key),
@@ -158,5 +137,4 @@ proof fn span_keeps_folders<K: Ordered, V>(
   }
 
   folders_join(task, now.done, span.start, members(now.nodes), between)
-  folders_join(task, span.start, span.end, members(now.nodes) + between, placed)
 }

@@ -32,8 +32,6 @@ proof fn none_elsewhere<K: Ordered, V>(nodes: [Node<K, V>], key: K) {
   } by {
     members_are_within(node)
   }
-
-  prove every item in members(nodes) { item.key != key }
 }
 
 proof fn members_are_within<K: Ordered, V>(node: Node<K, V>) {

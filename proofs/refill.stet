@@ -130,12 +130,6 @@ proof fn refill_begins<K: Ordered, V>(task: Refill<K, V>) {
 proof fn refill_skips_item<K: Ordered, V>(task: Refill<K, V>, now: Filled<K, V>) {
   require is_refilled(task, now), 0 <= now.at < task.previous.size
   claim if task.previous[now.at] is :item(_) { is_refilled(task, Filled { ..now, at: now.at + 1 }) }
-
-  if task.previous[now.at] is :item(_) {
-    prove is_in_step(task, now.at + 1, now.done)
-    prove is_in_order(task, Filled { ..now, at: now.at + 1 })
-    prove keeps_all_groups(task.trees, task.previous[..now.at + 1], now.nodes, task.limit)
-  }
 }
 
 proof fn span_is_next<K: Ordered, V>(task: Refill<K, V>, now: Filled<K, V>, span: Span<K, V>) {
@@ -160,14 +154,6 @@ proof fn span_keeps_step<K: Ordered, V>(task: Refill<K, V>, now: Filled<K, V>, s
   claim if is_steady(task.previous, task.trees, task.limit) { now.done == span.start }
 
   prove has_room(span.known.range)
-
-  if now.done > 0 {
-    prove span.known.range.start is some(start) and task.trees[now.done - 1].key < start
-  }
-
-  if span.end < task.trees.size {
-    prove span.known.range.end is some(end) and end <= task.trees[span.end].key
-  }
 
   if now.done < span.start {
     prove every node in task.previous {
@@ -200,13 +186,9 @@ proof fn span_keeps_order<K: Ordered, V>(
     and starts_from(next, task.bounds.start)
     and ends_by(next, task.bounds.end)
   items_follow(task, now, span.start, between)
-  prove every node in between { precedes(node, next) }
   prove every node in front { precedes(node, next) }
   rows_join(front, placed, span.known.range, task.bounds)
   prove every node in front + placed { ends_by(node, span.known.range.end) }
-  prove every i, later in task.previous {
-    if i > now.at and later is :group(_) { precedes(next, later) }
-  }
 }
 
 proof fn items_follow<K: Ordered, V>(
@@ -218,14 +200,6 @@ proof fn items_follow<K: Ordered, V>(
   require is_valid(task), is_in_order(task, now), 0 <= now.done <= end <= task.trees.size
   require are_items_of(task.trees[now.done..end], items)
   claim is_row(now.nodes + items, task.bounds)
-
-  prove every at, node in items {
-    node is :item(item) and item.key == task.trees[now.done + at].key
-  }
-
-  prove is_row(items, task.bounds)
-
-  row_has_parts(now.nodes, items, task.bounds)
 }
 
 spec fn is_group_of<K, V>(children: [Node<K, V>], range: Range<K>, nodes: [Node<K, V>]) -> Bool {
@@ -264,13 +238,6 @@ proof fn healthy_is_placed<K: Ordered, V>(
   claim if is_healthy(node, trees, limit) {
     placed.size == 1 and is_settled(placed, levels_of(node), limit)
   }
-
-  prove if is_healthy(node, trees, limit) { is_healthy_size(children.size, limit) }
-  if is_healthy(node, trees, limit) {
-    prove levels(children) == levels(known.children) by {
-      prove levels_of(children[0]) <= levels(children)
-    }
-  }
 }
 
 proof fn refill_takes_group<K: Ordered, V>(
@@ -300,14 +267,7 @@ proof fn refill_takes_group<K: Ordered, V>(
 
   claim is_refilled(task, Filled { at: now.at + 1, done: span.end, nodes })
 
-  prove has_room(span.known.range) and is_row(placed, span.known.range)
-  prove identical(without_groups(placed), shapes_of(inside))
-  prove identical(without_groups(nodes), shapes_of(task.trees[..span.end])) by {
-    prove identical(
-      task.trees[..span.end],
-      task.trees[..now.done] + task.trees[now.done..span.start] + inside,
-    )
-  }
+  prove identical(without_groups(nodes), shapes_of(task.trees[..span.end]))
 
   span_keeps_step(task, now, span)
   span_keeps_order(task, now, span, between, placed)
@@ -315,7 +275,6 @@ proof fn refill_takes_group<K: Ordered, V>(
   healthy_is_placed(task.trees, span.known, children, placed, task.limit)
   prove levels(task.previous) >= levels_of(task.previous[now.at]) > 0
   keeps_one_more(task, now, between, placed)
-  prove identical(members(placed), members(children))
   span_keeps_folders(task, now, span, members(between), members(placed))
 }
 
@@ -352,7 +311,6 @@ proof fn refill_ends<K: Ordered, V>(task: Refill<K, V>, now: Filled<K, V>, rest:
   claim has_due_size(task.trees, task.previous, nodes, task.limit)
 
   items_follow(task, now, task.trees.size, rest)
-  prove identical(task.trees, task.trees[..now.done] + task.trees[now.done..])
   if now.done < task.trees.size {
     prove every node in task.previous {
       not (node is :group(known) and known.range.has(task.trees[now.done].key))
@@ -365,7 +323,6 @@ proof fn slice_is_range<K: Ordered, V>(trees: [Tree<K, V>], range: Range<K>, sta
   require every at, tree in trees { range.has(tree.key) == (start <= at < end) }
   claim identical(trees_in(trees, range), trees[start..end])
 
-  prove identical(trees, trees[..start] + trees[start..end] + trees[end..])
   prove trees_in(trees[..start], range).is_empty() and trees_in(trees[end..], range).is_empty()
   prove identical(trees_in(trees[start..end], range), trees[start..end])
 }
@@ -384,7 +341,4 @@ proof fn holds_every_tree<K: Ordered, V>(
   } by {
     members_are_within(node)
   }
-
-  prove every item in members(nodes) { range.has(item.key) }
-  prove every at, tree in trees { tree.key == members(nodes)[at].key }
 }

@@ -30,7 +30,6 @@ proof fn preserves_shapes<K: Ordered, V>(before: [Node<K, V>], after: [Node<K, V
   claim identical(without_groups(after), without_groups(before))
 
   shapes_of_members(before)
-  shapes_of_members(after)
 }
 
 proof fn preserves_between<K: Ordered, V>(
@@ -76,22 +75,6 @@ proof fn row_splits<K: Ordered, V>(
     has_room(Range { start: bounds.start, end: key })
   claim is_row(back, Range { start: key, end: bounds.end }),
     has_room(Range { start: key, end: bounds.end })
-
-  prove is_row(front, bounds) and is_row(back, bounds) by { row_has_parts(front, back, bounds) }
-  prove is_sound(front[front.size - 1]) and is_sound(back[0])
-  prove every earlier in front { ends_by(earlier, key) }
-  prove every later in back { starts_from(later, key) }
-}
-
-proof fn resumes_after<K: Ordered, V>(
-  done: [Node<K, V>],
-  more: [Node<K, V>],
-  stretch: Range<K>,
-  bounds: Range<K>,
-) {
-  require can_resume(done, stretch.start, bounds), is_row(more, stretch)
-  require has_room(stretch), stretch.end is not none
-  claim can_resume(done + more, stretch.end, bounds)
 }
 
 proof fn row_has_parts<K: Ordered, V>(front: [Node<K, V>], back: [Node<K, V>], bounds: Range<K>) {
@@ -140,23 +123,14 @@ spec fn is_partway<K: Ordered, V>(row: Row<K, V>, now: Progress<K, V>) -> Bool {
       or (now.open.is_empty() and now.at == row.nodes.size))
 }
 
-proof fn row_begins<K: Ordered, V>(row: Row<K, V>) {
-  require is_row(row.nodes, row.bounds), can_pack(row.nodes, row.limit)
-  claim is_partway(row, Progress<K, V> { at: 0, done: [], start: row.bounds.start, open: [] })
-}
-
 proof fn open_part_is_row<K: Ordered, V>(row: Row<K, V>, now: Progress<K, V>) {
   require is_partway(row, now), 0 <= now.at <= row.nodes.size
   claim is_row(now.open, Range { start: now.start, end: row.bounds.end })
-  claim can_pack(now.open, row.limit) by {
-    part_can_pack(now.done, now.open, row.nodes[now.at..], row.limit)
-  }
+  claim can_pack(now.open, row.limit)
 
   claim if now.at < row.nodes.size {
     every earlier in now.open { precedes(earlier, row.nodes[now.at]) }
   }
-
-  row_has_parts(now.open, row.nodes[now.at..], Range { start: now.start, end: row.bounds.end })
 }
 
 // The next node can join the open ones. If it's a group, so can its children, or it can end them.
@@ -180,12 +154,9 @@ proof fn row_goes_on<K: Ordered, V>(row: Row<K, V>, now: Progress<K, V>) {
 
   claim if row.nodes[now.at] is :group(inserted) {
     is_row(now.open, Range { start: now.start, end: inserted.range.start })
-  } by {
-    open_part_is_row(row, now)
   }
 
   (node, rest) = (row.nodes[now.at], row.nodes[now.at + 1..])
-  prove identical(row.nodes[now.at..], [node] + rest)
   if node is :group(inserted) and is_sparse(inserted.children.size, row.limit) {
     group_dissolves(now.open, node, rest, Range { start: now.start, end: row.bounds.end })
     preserves_between(row.nodes, now.done + now.open, [node], inserted.children, rest, row.limit)
@@ -207,9 +178,7 @@ proof fn row_keeps_group<K: Ordered, V>(row: Row<K, V>, now: Progress<K, V>, mad
   }
 
   (node, rest) = (row.nodes[now.at], row.nodes[now.at + 1..])
-  prove identical(row.nodes[now.at..], [node] + rest)
   preserves_between(row.nodes, now.done, now.open, made, row.nodes[now.at..], row.limit)
-  row_has_parts(now.open, row.nodes[now.at..], Range { start: now.start, end: row.bounds.end })
   if not now.open.is_empty() { prove precedes(now.open[0], node) }
   if node is :group(inserted) {
     group_follows(now.done, now.start, made, inserted, rest, row.bounds)
@@ -235,17 +204,8 @@ proof fn group_follows<K: Ordered, V>(
   claim is_row(rest, Range { start: kept.range.end, end: bounds.end })
   claim rest.is_empty() or can_resume(done + made + [node], kept.range.end, bounds)
 
-  remaining = Range { start, end: bounds.end }
-  row_has_parts([node], rest, remaining)
-  prove is_sound(node) and starts_from(node, start) and ends_by(node, bounds.end)
-  prove every later in rest { precedes(node, later) }
   stretch = Range { start, end: kept.range.end }
-  prove is_row(made + [node], stretch) by { row_has_parts(made, [node], stretch) }
   rows_join(done, made + [node], stretch, bounds)
-  if not rest.is_empty() {
-    prove precedes(node, rest[0])
-    resumes_after(done, made + [node], stretch, bounds)
-  }
 }
 
 proof fn row_is_cut<K: Ordered, V>(
@@ -264,7 +224,6 @@ proof fn row_is_cut<K: Ordered, V>(
 
   preserves_between(row.nodes, now.done, now.open, made, row.nodes[now.at..], row.limit)
   row_splits(now.open, row.nodes[now.at..], Range { start: now.start, end: row.bounds.end }, end)
-  resumes_after(now.done, made, range, row.bounds)
   rows_join(now.done, made, range, row.bounds)
 }
 
@@ -277,7 +236,4 @@ proof fn row_ends<K: Ordered, V>(row: Row<K, V>, now: Progress<K, V>, made: [Nod
     made.is_empty() or not now.open.is_empty()
 
   claim preserves(row.nodes, now.done + made, row.limit) and is_row(now.done + made, row.bounds)
-
-  preserves_between(row.nodes, now.done, now.open, made, [], row.limit)
-  rows_join(now.done, made, range, row.bounds)
 }

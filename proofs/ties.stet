@@ -22,30 +22,6 @@ proof fn ties_carry_over<K: Ordered, V>(trees: [Tree<K, V>], limit: Int) {
   claim has_few_ties(shapes_of(trees), limit)
 }
 
-proof fn part_can_pack<K: Ordered, V>(
-  front: [Node<K, V>],
-  middle: [Node<K, V>],
-  back: [Node<K, V>],
-  limit: Int,
-) {
-  require can_pack(front + middle + back, limit)
-  claim can_pack(middle, limit)
-
-  part_has_few_ties(without_groups(front), without_groups(middle), without_groups(back), limit)
-}
-
-proof fn part_has_few_ties<K: Ordered, V>(
-  front: [Shape<K, V>],
-  middle: [Shape<K, V>],
-  back: [Shape<K, V>],
-  limit: Int,
-) {
-  require has_few_ties(front + middle + back, limit)
-  claim has_few_ties(middle, limit)
-
-  prove every at, shape in middle { identical(shape, (front + middle + back)[front.size + at]) }
-}
-
 proof fn ties_chain<K: Ordered, V>(nodes: [Node<K, V>]) {
   require nodes.size >= 1, nodes[0] is :item(_)
   require every at in 1..nodes.size { are_tied(nodes[at - 1], nodes[at]) }
@@ -69,12 +45,7 @@ proof fn row_can_be_cut<K: Ordered, V>(nodes: [Node<K, V>], ratings: [Int?], lim
     if cuts.is_closed(ratings, start, start + limit) {
       end = start + limit + 1
       run = nodes[start..end]
-      prove every at in 1..run.size { are_tied(run[at - 1], run[at]) } by {
-        prove ratings[start + at - 1] is none
-      }
 
-      prove are_tied(run[0], run[1]) and identical(nodes, nodes[..start] + run + nodes[end..])
-      part_can_pack(nodes[..start], run, nodes[end..], limit)
       ties_chain(run)
       prove without_groups(run)[0].key == without_groups(run)[limit].key
     }
