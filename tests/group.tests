@@ -62,6 +62,15 @@ test "a style can't make ranges overlap" {
   expect tasks.isolated(() => group(leaves([1, 2, 3]), 2, style)) fails tasks.StopReport { .. }
 }
 
+fn rate_neighbors(before: Int, after: Int) -> Int {
+  if after == before + 1 { 0 } else { panic("{before} and {after} aren't neighbors") }
+}
+
+test "a break between two groups is rated by the keys on either side of it" {
+  style = Style { ..numbers(), rate: rate_neighbors }
+  expect depth(group(leaves(span(0, 200)), 4, style)) >= 3
+}
+
 test "nine thousand children take few levels" {
   trees = leaves(span(0, 9000))
   (limit, levels) = each((10, 4), (20, 3), (30, 2), (120, 1))

@@ -9,6 +9,7 @@ test label {
   "M", "N"           => "M"
   "Mi", "N"          => "Mi to end of M"
   "K", "Ma"          => "K to before Ma"
+  "K", "M#"          => "K to before M#"
   "Img_01", "Img_04" => "Img_01 to Img_03"
   "Б", "Д"           => "Б to Г"
   none, "D"          => "Up to C"
@@ -19,6 +20,7 @@ test label {
 
 test "a key ignores case and accents" {
   expect names.key(each("émile", "EMILE", "Émile")) == "Emile"
+  expect names.key("Çà et là, Việt") == "Ca et la, viet"
   expect names.key("Straße") == "Strasse" and names.key("") == ""
   expect names.key("हिंदी 한글") == "हिंदी 한글"
 }

@@ -86,6 +86,14 @@ fn empty_group(start: Int?, end: Int?, children: [Node<Int, Int>] = []) -> Node<
   :group(Group { label: "", range: Range { start, end }, children })
 }
 
+test "when the last group gives way, a sparse child widens then, and not in the next call" {
+  previous = [empty_group(10, 40, [empty_group(10, 20), empty_group(20, 30), empty_group(30, 40)])]
+  trees = leaves([10, 11, 20, 21, 22, 30, 31, 32])
+  nodes = regroup(trees, previous, 12, numbers())
+  expect sketch(nodes) == "..20(10 11) 20..30(20 21 22) 30..40(30 31 32)"
+  expect regroup(trees, nodes, 12, numbers()) == nodes
+}
+
 test "a previous grouping with impossible ranges is refused" {
   previous: List<Node<Int, Int>> = match each(0..3) {
     0 => [empty_group(5, 5)]
