@@ -41,7 +41,8 @@ a photo library.
 | `find(nodes, key)` | The items with that key, however deep in groups they are. |
 
 A `Tree` has a key, a value and children. A call fails, and says where, if siblings aren't sorted by
-key or more of them share a key than the limit. `regroup` also fails if the previous ranges overlap.
+key or more of them share a key than the limit. `regroup` also fails if the previous ranges are
+empty, overlap or don't nest.
 
 ## Styles
 - `names.style()` is for Text keys, and breaks where names differ soonest. `names.key` makes a key
@@ -71,17 +72,37 @@ change. An item's groups follow its key, so a renamed folder starts afresh.
 Each call reads the whole tree, and copies its keys and values. 200,000 names take about 50 ms.
 
 ## What's proved
-These hold whenever `group` or `regroup` returns, for any tree, previous grouping and style. The
-proofs are checked for Text and Dated keys, and for Ints.
-- No node has more children than the limit. The search for cuts isn't proved, so the size of each
-  group is checked as it's made, on every call.
+The proofs cover any tree, limit, previous grouping and style. They're checked for Text and Dated
+keys, and for Ints. The claims are in rangegroups.stet, in the words of rules.stet and stability.stet.
+
+Whenever `group` or `regroup` returns:
+- No node has more children than the limit, and no group has fewer than two.
 - `ungroup` gives back exactly the tree that went in, so the items keep their order and parents.
 - Sibling ranges never overlap, and each item is within the range of the groups around it, so a key
-  leads to one group only. A style's boundaries are checked on every call, and a bad one panics.
+  leads to one group only. `group_for` gives that group, and `find` gives just the items with that
+  key, in their order.
+- Each group's label is what this call's style gives for its range.
+- A healthy group keeps its range, and so its label if the style is the same, unless it would hold
+  all of its folder's items. That's proved for every group of items. For a group of groups, it's
+  proved only while those are all healthy in this sense and equally deep, with no item between them.
+  It holds in every folder if the previous grouping is an earlier result, and otherwise at the top.
+
+How a call of `group` or `regroup` ends:
+- It fails in just the cases listed above, and the kind of problem that it names is really there.
+  An earlier result is never refused as the previous grouping.
+- If the style's functions return, it never loops forever, and can panic in only three ways:
+  - A style gives a bad boundary, which is checked on every call. The boundaries of `names.style()`
+    and `dates.style()` are proved to be good.
+  - The stack runs out. In a native build, a tree 50,000 levels deep worked, and 200,000 didn't.
+  - The 128-bit cost of a row's cuts overflows, or a count of its levels does, which is checked on
+    every call. That takes extreme ratings and about a billion siblings.
 
 ## What's only tested
-- That healthy groups stay as they are, and that regrouping an unchanged tree changes nothing, over
-  random histories.
-- That a call ends without a panic, and refuses only what's listed above.
-- That the cuts are the best balance, against a plain search.
-- That the two styles' labels match their ranges, and `find`, `group_for` and JSON.
+- That a healthy group of groups stays while those inside it split, merge or have items between
+  them, that sparse neighbors merge, and that regrouping an unchanged tree changes nothing. Random
+  histories try those with nested folders, changing limits and three styles.
+- That the cuts are the best balance, against a plain search, and that a grouping has few levels.
+- That the two styles' labels read as having just the keys of their ranges, that their boundaries
+  are round, how they rate breaks, and `names.key`.
+- The place that a refusal names, that a NaN is refused as a key, and JSON.
+- That `ungroup`, `group_for` and `find` return without a panic when you call them.
