@@ -73,7 +73,8 @@ Each call reads the whole tree, and copies its keys and values. 200,000 names ta
 
 ## What's proved
 The proofs cover any tree, limit, previous grouping and style. They're checked for Text and Dated
-keys, and for Ints. The claims are in rangegroups.stet, in the words of rules.stet and stability.stet.
+keys, and for Ints. The main claims are in rangegroups.stet, in the words of rules.stet and
+stability.stet.
 
 Whenever `group` or `regroup` returns:
 - No node has more children than the limit, and no group has fewer than two.
@@ -87,7 +88,7 @@ Whenever `group` or `regroup` returns:
   proved only while those are all healthy in this sense and equally deep, with no item between them.
   It holds in every folder if the previous grouping is an earlier result, and otherwise at the top.
 
-How a call of `group` or `regroup` ends:
+How a call of `regroup` ends, which `group` just calls with no previous grouping:
 - It fails in just the cases listed above, and the kind of problem that it names is really there.
   An earlier result is never refused as the previous grouping.
 - If the style's functions return, it never loops forever, and can panic in only three ways:
@@ -95,7 +96,7 @@ How a call of `group` or `regroup` ends:
     and `dates.style()` are proved to be good.
   - The stack runs out. In a native build, a tree 50,000 levels deep worked, and 200,000 didn't.
   - The 128-bit cost of a row's cuts overflows, or a count of its levels does, which is checked on
-    every call. That takes extreme ratings and about a billion siblings.
+    every call. Even the first takes extreme ratings and about a billion siblings.
 
 ## What's only tested
 - That a healthy group of groups stays while those inside it split, merge or have items between
