@@ -1,15 +1,60 @@
-// Checks that no call's time grows much faster than its tree.
+// Checks that no call's time grows much faster than its tree, whatever the tree's shape.
 import rangegroups { Tree }
 import tasks
 import rangegroups/names
 
-// Each call here takes some tens of milliseconds. At the square of its size, it takes many seconds.
+// Each call here takes 0.2 s at most. At the square of its size, it takes many seconds.
 const allowance = tasks.Limits { cpu: :total(3s) }
 
-fn main() {
-  var trees = List<Tree<Text, Int>>()
-  for _ in 0..20_000 { trees = [Tree { key: "Folder", value: 0, children: trees }] }
+table Shape        | size: Int | limit: Int {
+  flat             | 100_000   | 2
+  wide             | 100_000   | 60_000
+  deep             | 20_000    | 20
+  many_folders     | 100_000   | 20
+  files_of_a_key   | 100_000   | 200_000
+  folders_of_a_key | 100_000   | 200_000
+}
 
-  nodes = rangegroups.group(trees, 20, names.style())
-  _ = tasks.isolated(limits: allowance, () => rangegroups.ungroup(nodes).size)
+fn file(number: Int) -> Tree<Text, Int> { Tree { key: number.zero_pad(6), value: number } }
+
+// A tree of this shape, without its first few items.
+fn trees_of(shape: Shape, left_out: Int) -> List<Tree<Text, Int>> {
+  var trees = List<Tree<Text, Int>>()
+  for number in left_out..shape.size {
+    match shape {
+      :flat | :wide => trees.push(file(number))
+      :deep => trees = [Tree { ..file(0), children: trees }]
+      :many_folders => trees.push(Tree { ..file(number), children: [file(number)] })
+      :files_of_a_key => trees.push(file(0))
+      :folders_of_a_key => trees.push(Tree { ..file(0), children: [file(number)] })
+    }
+  }
+
+  trees
+}
+
+fn is_prompt(what: Str, call: fn() -> Int fails rangegroups.Problem) -> Bool {
+  _ = tasks.isolated(limits: allowance, () => call()) catch tasks.StopReport(_) {
+    Log.line("{what} didn't finish in its time")
+    return false
+  }
+
+  true
+}
+
+fn keeps_pace(shape: Shape) -> Bool {
+  (trees, fewer) = (trees_of(shape, 0), trees_of(shape, 1))
+  (limit, style) = (shape.limit, names.style())
+  nodes = rangegroups.group(trees, limit, style)
+  [
+    is_prompt("{shape}: group", () => rangegroups.group(trees, limit, style).size),
+    is_prompt("{shape}: regroup", () => rangegroups.regroup(trees, nodes, limit, style).size),
+    is_prompt("{shape}: removal", () => rangegroups.regroup(fewer, nodes, limit, style).size),
+    is_prompt("{shape}: ungroup", () => rangegroups.ungroup(nodes).size),
+    is_prompt("{shape}: find", () => rangegroups.find(nodes, trees[0].key).size),
+  ].all(passed => passed)
+}
+
+fn main() -> u8 {
+  if Shape.all.count(shape => not keeps_pace(shape)) == 0 { 0 } else { 1 }
 }
