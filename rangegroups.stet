@@ -142,8 +142,7 @@ pub fn ungroup<K: Copy + Owned, V: Copy + Owned>(nodes: [Node<K, V>]) -> List<Tr
   claim identical(shapes_of(result), without_groups(nodes))
 
   nodes.flat_map(node => match node {
-    :item(item) =>
-      [Tree { key: item.key, value: item.value, children: ungroup(item.children) }].list()
+    :item(item) => [Tree { key: item.key, value: item.value, children: ungroup(item.children) }]
     :group(inserted) => ungroup(inserted.children)
   })
 }
