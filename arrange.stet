@@ -105,8 +105,7 @@ fn count_below<K: Ordered, V>(trees: [Tree<K, V>], key: K) -> Int {
   trees.partition_point(tree => tree.key < key)
 }
 
-// Makes an item of each tree. Its children start from the groups of the previous item with its key,
-// or if several have that key, of the one in the same position among them.
+// Makes an item of each tree. Its children start from the groups of its predecessor.
 fn to_items<K: Ordered + Copy + Owned, V: Copy + Owned>(
   trees: [Tree<K, V>],
   previous: [Node<K, V>],
@@ -119,14 +118,14 @@ fn to_items<K: Ordered + Copy + Owned, V: Copy + Owned>(
   claim keeps_folders(trees, previous, members(result), rules.limit)
   decreases (weight(trees), 0, 0)
 
+  earlier = predecessors(trees, previous)
   var nodes = List<Node<K, V>>()
   for at, tree in trees {
     invariant keeps_folders(trees[..at], previous, members(nodes), rules.limit)
 
-    proof position_among_ties(trees, at, count_below(trees, tree.key))
     children = if tree.children.is_empty() {
       List<Node<K, V>>()
-    } else if find(previous, tree.key).get(at - count_below(trees, tree.key)) is some(known) {
+    } else if earlier[at] is some(known) {
       arrange(tree.children, known.children, rules)
     } else {
       arrange(tree.children, List<Node<K, V>>(), rules)

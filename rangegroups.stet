@@ -4,6 +4,7 @@
 pub module
 
 part arrange
+part predecessors
 part rules
 part stability
 part proofs/folders
