@@ -66,6 +66,14 @@ test "each folder starts from its own previous groups" {
   ) == "4[..30(1 2) 30..(30 31)] 5[..10(1 2) 10..(30 31)] 5[..20(1 2) 20..(30 31)]"
 }
 
+test "a folder keeps its groups when a sibling with its key goes" {
+  sibling = each(folder(5, []), folder(5, [7, 8]))
+  previous = group([sibling, folder(5, [1, 2, 11, 12])], 3, numbers())
+  grown = regroup([sibling, folder(5, [1, 2, 30, 31])], previous, 3, numbers())
+  expect sketch(regroup([folder(5, [1, 2, 30, 31])], grown, 3, numbers()))
+    == "5[..10(1 2) 10..(30 31)]"
+}
+
 test "a grouping that was stored as JSON can be the previous one" {
   previous = group([folder(5, [1, 2, 11, 12])], 3, numbers())
   stored = json.decode<List<Node<Int, Int>>>(json.encode_deep(previous))
