@@ -194,6 +194,39 @@ test "healthy groups of dates stay, in folders and as the limit changes" (seed: 
   })
 }
 
+// Folders and files share two keys, and each one's value says who it is. They come, go and change
+// places, while a few of each folder's children change. Some children's keys are in several
+// folders.
+test "healthy groups stay, whatever the siblings with their folder's key do" (seed: u64) {
+  set_time_limit(120s)
+  limit = 8
+  var rng = random.new(seed), trees = List<Tree<Int, Int>>(), previous = List<Node<Int, Int>>()
+  for step in 0..limit {
+    trees.retain(_ => rng.below(5) != 0)
+    for edit tree in trees {
+      if tree.children.is_empty() { continue }
+      _ = tree.children.remove(rng.below(tree.children.size))
+      tree.children.push(Tree { key: rng.below(1000), value: 0 })
+      tree.children.sort_by(child => child.key)
+    }
+
+    keys = List.filled_by(rng.below(3) * 20, at => if at < 3 { at } else { rng.below(1000) })
+    arrival = Tree { key: rng.below(2), value: step, children: leaves(groupable(keys, limit)) }
+    trees.insert(rng.below(trees.size + 1), arrival)
+    if rng.below(3) == 0 { rng.shuffle(edit trees) }
+    trees.sort_by(tree => tree.key)
+
+    nodes = regroup(trees, previous, limit, numbers())
+    known = all_items(previous)
+    for item in all_items(nodes) {
+      earlier = known.first_where(other => other.value == item.value) else continue
+      expect_stable(earlier.children, item.children, limit)
+    }
+
+    previous = nodes
+  }
+}
+
 // Groups whose ranges nest, but which may be empty, lopsided or far apart, as no call's would be.
 fn odd_groups(start: Int, end: Int, edit rng: random.Rng) -> List<Node<Int, Int>> {
   var nodes = List<Node<Int, Int>>(), low = start
