@@ -9,6 +9,10 @@
   would be left. That is the one case in which a healthy group is removed.
 - **May siblings have equal keys?** Yes. They stay together, since a key leads to one group only. If
   there are more of them than the limit, no grouping can keep both rules, and the call fails.
+- **Among siblings with equal keys, which folder is which?** The spec gives an item no identity but
+  its key. So a folder is taken for the previous one whose children's keys are most like its own. It
+  can be mistaken, and lose its groups, if it moves among them while most of its children change, or
+  if they have much the same children. To be sure, callers would have to give each item an id.
 
 ## What must always hold
 1. I never see more children under one node than my limit.
@@ -25,3 +29,5 @@
   two of them can move.
 - A sparse group widens to take in the range of an emptied neighbor.
 - A new grouping leaves room to grow, so it can have a level more than the tightest packing would.
+- While the number of siblings with one key stays the same, a folder that's much like the one that
+  had its position starts from that one. So does a folder that's like none of them.

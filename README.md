@@ -59,7 +59,8 @@ down for more even sizes. New groups aim to be half to three quarters full.
 
 ## What regroup changes
 A label names a group's range of keys and not its first and last items, so it stays true as they
-change. An item's groups follow its key, so a renamed folder starts afresh.
+change. An item's groups follow its key, so a renamed folder starts afresh. Siblings that share a key
+are told apart by their children's keys, which can mistake one for another. Unique keys avoid that.
 
 | A group with | What happens to it |
 |-|-|
@@ -86,7 +87,8 @@ Whenever `group` or `regroup` returns:
 - A healthy group keeps its range, and so its label if the style is the same, unless it would hold
   all of its folder's items. That's proved for every group of items. For a group of groups, it's
   proved only while those are all healthy in this sense and equally deep, with no item between them.
-  It holds in every folder if the previous grouping is an earlier result, and otherwise at the top.
+  It holds at the top, and if the previous grouping is an earlier result, in every folder that's
+  reached by keys which no sibling shares or shared.
 
 How a call of `regroup` ends, which `group` just calls with no previous grouping:
 - It fails in just the cases listed above, and the kind of problem that it names is really there.
@@ -102,6 +104,7 @@ How a call of `regroup` ends, which `group` just calls with no previous grouping
 - That a healthy group of groups stays while those inside it split, merge or have items between
   them, that sparse neighbors merge, and that regrouping an unchanged tree changes nothing. Random
   histories try those with nested folders, changing limits and three styles.
+- That a folder keeps its groups when siblings share its key.
 - That the cuts are the best balance, against a plain search, and that a grouping has few levels.
 - That the two styles' labels read as having just the keys of their ranges, that their boundaries
   are round, how they rate breaks, and `names.key`.

@@ -2,28 +2,51 @@
 
 part of rangegroups
 
-// A folder's predecessor is the previous item with its key, or if several have that key, the one in
-// the same position among them. A tree with no children needs none.
-fn predecessors<K: Ordered, V>(
+// A tree's predecessor is the previous item with its key, or one of them if there are several. A
+// tree with no children may be given none, as it has no use for one.
+fn predecessors<K: Ordered + Copy + Owned, V>(
   trees: [Tree<K, V>],
   previous: [Node<K, V>],
 ) -> List<read Item<K, V>?> {
   from previous
+  proved require nests(previous, Range<K> {})
+  claim result.size == trees.size
+  claim every at, item in result { is_predecessor(item, trees, at, previous) }
+  claim terminates
 
   var found = List<read Item<K, V>?>()
   while found.size < trees.size {
+    invariant found.size <= trees.size
+    invariant every at, item in found { is_predecessor(item, trees, at, previous) }
+    decreases trees.size - found.size
+
     start = found.size
     var end = start + 1
     while end < trees.size and trees[end].key == trees[start].key { end += 1 }
-    namesakes = trees[start..end]
-    if namesakes.all(tree => tree.children.is_empty()) {
+    run = trees[start..end]
+    if run.all(tree => tree.children.is_empty()) {
       found.grow_to(end, none)
       continue
     }
 
     known = find(previous, trees[start].key)
-    for at in 0..namesakes.size { found.push(known.get(at)) }
+    if run.size == 1 and known.size <= 1 {
+      found.push(known.get(0))
+      continue
+    }
+
+    now = run.map(tree => tree.children.map(child => child.key))
+    before = known.map(item => keys_of(item.children))
+    for at in namesakes.pair_up(now, before) { found.push(known.get(at)) }
   }
 
   found
+}
+
+// The keys of the items among these siblings, however deep in groups they are.
+fn keys_of<K: Copy + Owned, V>(nodes: [Node<K, V>]) -> List<K> {
+  nodes.flat_map(node => match node {
+    :item(item) => [item.key]
+    :group(inserted) => keys_of(inserted.children)
+  })
 }

@@ -15,6 +15,7 @@ part proofs/ties
 
 import json { Json }
 import ./cuts
+import ./namesakes
 
 // The most children that a node may show.
 pub type Limit = cuts.Limit

@@ -33,13 +33,15 @@ pub spec fn folders_are_stable<K: Ordered, V>(
   }
 }
 
-// The previous item with a tree's key, or if several have it, the one at its position among them.
+// The previous item with a tree's key, if only one had it and the tree is the first that has it
+// now.
 pub spec fn predecessor<K: Ordered, V>(
   before: [Tree<K, V>],
   key: K,
   known: [Item<K, V>],
 ) -> Item<K, V>? {
-  with_key(known, key).get(before.count(tree => tree.key == key))
+  items = with_key(known, key)
+  if items.size == 1 and before.all(tree => tree.key != key) { items[0] } else { none }
 }
 
 // Each previous group that's still healthy is among the nodes, unless it would hold all the trees.

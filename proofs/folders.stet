@@ -12,10 +12,18 @@ spec fn keeps_folders<K: Ordered, V>(
   if is_row(previous, Range<K> {}) { folders_are_stable(trees, members(previous), items, limit) }
 }
 
-proof fn position_among_ties<K: Ordered, V>(trees: [Tree<K, V>], at: Int, below: Int) {
-  require are_sorted(trees), 0 <= at < trees.size, 0 <= below
-  require every i, tree in trees { (i < below) == (tree.key < trees[at].key) }
-  claim trees[..at].count(tree => tree.key == trees[at].key) == at - below
+spec fn is_predecessor<K: Ordered, V>(
+  found: read Item<K, V>?,
+  trees: [Tree<K, V>],
+  at: Int,
+  previous: [Node<K, V>],
+) -> Bool {
+  (if found is some(item) { nests(item.children, Range<K> {}) })
+    and if is_row(previous, Range<K> {})
+        and not trees[at].children.is_empty()
+        and predecessor(trees[..at], trees[at].key, members(previous)) is some(known) {
+          found is some(item) and identical(item, known)
+        }
 }
 
 proof fn members_are_sound<K: Ordered, V>(nodes: [Node<K, V>]) {

@@ -69,7 +69,8 @@ fn all_items<K: Copy + Owned>(nodes: [Node<K, Int>]) -> List<Item<K, Int>> {
   })
 }
 
-// Checks the top level, and each folder below it against the one that had its key and position.
+// Checks the top level, and each folder below it that still has its position among those with its
+// key. One that has moved can't be told from a new one if most of its children have changed.
 fn expect_stable_throughout<K: Ordered + Key + Copy + Owned>(
   previous: [Node<K, Int>],
   nodes: [Node<K, Int>],
@@ -81,7 +82,9 @@ fn expect_stable_throughout<K: Ordered + Key + Copy + Owned>(
   for key, items in all_items(nodes).group_by(item => item.key) {
     for at, item in items {
       earlier = known.get(key)?.get(at) else continue
-      expect_stable_throughout(earlier.children, item.children, limit)
+      if earlier.value == item.value {
+        expect_stable_throughout(earlier.children, item.children, limit)
+      }
     }
   }
 }
@@ -123,10 +126,8 @@ test "through any history, the rules hold and healthy groups stay" (
   }
 }
 
-// The value of an item that may have children.
-const folder = 1
-
-// Adds or removes a run of items, here and in the folders below.
+// Adds or removes a run of items, here and in the folders below. A file's value is 0, and each
+// folder has a value of its own.
 fn churn<K: Ordered + Copy + Owned>(
   edit trees: List<Tree<K, Int>>,
   levels: Int,
@@ -142,7 +143,7 @@ fn churn<K: Ordered + Copy + Owned>(
     }
 
     if levels > 0 and rng.below(3) == 0 {
-      trees.push(Tree { key: key_of(rng.below(3) * 400), value: folder })
+      trees.push(Tree { key: key_of(rng.below(3) * 400), value: 1 + rng.below(1 << 50) })
     }
   } else {
     survival = rng.below(4)
@@ -156,7 +157,7 @@ fn churn<K: Ordered + Copy + Owned>(
   }
 
   for edit tree in trees {
-    if tree.value == folder {
+    if tree.value != 0 {
       churn(edit tree.children, levels - 1, limit, edit rng, key_of)
     }
   }

@@ -1,0 +1,85 @@
+// Tells apart siblings that share a key, any of which may have come, gone or moved.
+//
+// This module sees each of them only as the sorted list of its children's keys.
+
+// For each sibling, the position in `before` of the one that it was. If none is much like it,
+// that's its own position, which may be past the end.
+pub fn pair_up<K: Ordered + Copy + Owned>(
+  take now: List<List<K>>,
+  take before: List<List<K>>,
+) -> List<Int> {
+  claim result.size == (old now).size
+  claim every at, was in result { was == at or 0 <= was < (old before).size }
+
+  for edit keys in now { keys.dedup() }
+  for edit keys in before { keys.dedup() }
+  holders = holders_of(before)
+  var positions = List<Int>()
+  for at, keys in now {
+    invariant positions.size == at
+      and every done, was in positions { was == done or 0 <= was < before.size }
+
+    // Two folders can have much the same children, so without a sign of a move, position decides.
+    has_stayed = now.size == before.size and overlap(keys, before[at]).is_most()
+    positions.push(if has_stayed { at } else { most_like(keys, at, before, holders) })
+  }
+
+  positions
+}
+
+// Each key with the position of a list that has it, in order.
+fn holders_of<K: Ordered + Copy + Owned>(lists: [List<K>]) -> List<(K, Int)> {
+  claim every pair in result { 0 <= pair.1 < lists.size }
+
+  var holders = List<(K, Int)>()
+  for at, keys in lists {
+    invariant every pair in holders { 0 <= pair.1 < lists.size }
+
+    holders.append(keys.map(key => (key, at)))
+  }
+
+  holders.sorted()
+}
+
+// How many keys two lists share, and how many each has.
+data Overlap { shared: Int, size: Size, other_size: Size }
+
+fn Overlap.is_most(self) -> Bool { @shared > min(@size, @other_size) / 2 }
+
+fn Overlap.fraction(self) -> F64 { F64(@shared) / (F64(@size + @other_size) - F64(@shared)) }
+
+fn overlap<K: Ordered>(keys: [K], others: [K]) -> Overlap {
+  shared = keys.count(key => others.get(others.partition_point(other => other < key)) == key)
+  Overlap { shared, size: keys.size, other_size: others.size }
+}
+
+// The search goes through the holders of `before`, so that a list which shares no key costs
+// nothing. Of those that are equally alike, the nearest to `at` is chosen.
+fn most_like<K: Ordered>(keys: [K], at: Int, before: [List<K>], holders: [(K, Int)]) -> Int {
+  proved require every pair in holders { 0 <= pair.1 < before.size }
+  claim result == at or 0 <= result < before.size
+
+  var counts = Map<Int, Int>()
+  for key in keys {
+    invariant every holder, _ in counts { 0 <= holder < before.size }
+
+    for (held, holder) in holders[holders.partition_point(pair => pair.0 < key)..] {
+      invariant every other, _ in counts { 0 <= other < before.size }
+
+      if held != key { break }
+      counts.increment(holder)
+    }
+  }
+
+  var scores = List<(F64, Int, Int)>()
+  for holder, shared in counts {
+    invariant every score in scores { 0 <= score.2 < before.size }
+
+    common = Overlap { shared, size: keys.size, other_size: before[holder].size }
+    if holder == at or common.is_most() {
+      scores.push((-common.fraction(), (holder - at).abs(), holder))
+    }
+  }
+
+  scores.min()?.2 else at
+}
