@@ -38,20 +38,27 @@ test "a tree that can't be grouped is refused, with the place" {
   expect message == "the item at [1, 1] is out of order"
 }
 
-fn no_preference(_before: F64, _after: F64) -> Int { 0 }
-fn second_of(_before: F64, after: F64) -> F64 { after }
-fn no_label(_range: Range<F64>) -> Text { "" }
+fn no_preference<K>(_before: K, _after: K) -> Int { 0 }
+fn second_of<K: Copy + Owned>(_before: K, after: K) -> K { after }
+fn no_label<K>(_range: Range<K>) -> Text { "" }
+
+fn plain<K: Copy + Owned>() -> Style<K> {
+  Style { rate: no_preference, boundary: second_of, label: no_label }
+}
 
 test "a NaN is out of order" {
-  style = Style { rate: no_preference, boundary: second_of, label: no_label }
-  expect group(leaves([2.0, 0.0 / 0.0, 1.0]), 2, style) fails :unsorted([1])
+  expect group(leaves([2.0, 0.0 / 0.0, 1.0]), 2, plain<F64>()) fails :unsorted([1])
+}
+
+test "a NaN in a later part of a key is out of order too" {
+  keys = [(0, 1.0), (1, 1.0), (2, 0.0 / 0.0), (3, 1.0)]
+  expect group(leaves(keys), 2, plain<(Int, F64)>()) fails :unsorted([2])
 }
 
 test "a previous range that ends at a NaN is refused" {
-  style = Style { rate: no_preference, boundary: second_of, label: no_label }
   range = Range<F64> { start: 2.0, end: 0.0 / 0.0 }
   previous: List<Node<F64, Int>> = [:group(Group { label: "", range, children: [] })]
-  expect regroup(leaves([1.0, 2.0, 3.0]), previous, 2, style) fails :damaged_previous
+  expect regroup(leaves([1.0, 2.0, 3.0]), previous, 2, plain<F64>()) fails :damaged_previous
 }
 
 fn first_of(before: Int, _after: Int) -> Int { before }
