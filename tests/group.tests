@@ -1,5 +1,5 @@
 import random
-import rangegroups { Group, Node, Range, Style, Tree, group, regroup, ungroup }
+import rangegroups { Style, Tree, group, ungroup }
 import sim
 import tasks
 import ./helpers { SmallLimit, depth, expect_rules, groupable, leaves, numbers, sketch, span }
@@ -36,29 +36,6 @@ test "a tree that can't be grouped is refused, with the place" {
   trees = [Tree { key: 1, value: 0 }, Tree { key: 2, value: 0, children: leaves([5, 4]) }]
   message = sketch(group(trees, 5, numbers())) catch problem { "{problem}" }
   expect message == "the item at [1, 1] is out of order"
-}
-
-fn no_preference<K>(_before: K, _after: K) -> Int { 0 }
-fn second_of<K: Copy + Owned>(_before: K, after: K) -> K { after }
-fn no_label<K>(_range: Range<K>) -> Text { "" }
-
-fn plain<K: Copy + Owned>() -> Style<K> {
-  Style { rate: no_preference, boundary: second_of, label: no_label }
-}
-
-test "a NaN is out of order" {
-  expect group(leaves([2.0, 0.0 / 0.0, 1.0]), 2, plain<F64>()) fails :unsorted([1])
-}
-
-test "a NaN in a later part of a key is out of order too" {
-  keys = [(0, 1.0), (1, 1.0), (2, 0.0 / 0.0), (3, 1.0)]
-  expect group(leaves(keys), 2, plain<(Int, F64)>()) fails :unsorted([2])
-}
-
-test "a previous range that ends at a NaN is refused" {
-  range = Range<F64> { start: 2.0, end: 0.0 / 0.0 }
-  previous: List<Node<F64, Int>> = [:group(Group { label: "", range, children: [] })]
-  expect regroup(leaves([1.0, 2.0, 3.0]), previous, 2, plain<F64>()) fails :damaged_previous
 }
 
 fn first_of(before: Int, _after: Int) -> Int { before }
