@@ -108,5 +108,5 @@ How a call of `regroup` ends, which `group` just calls with no previous grouping
 - That the cuts are the best balance, against a plain search, and that a grouping has few levels.
 - That the two styles' labels read as having just the keys of their ranges, that their boundaries
   are round, how they rate breaks, and `names.key`.
-- The place that a refusal names, that a NaN is refused as a key, and JSON.
+- The place that a refusal names, that a NaN is refused in any part of a key or a range, and JSON.
 - That `ungroup`, `group_for` and `find` return without a panic when you call them.

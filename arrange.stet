@@ -338,7 +338,7 @@ fn boundary<K: Ordered + Copy + Owned, V>(
       // A style is asked only about two keys in rising order, so a bad boundary is its own fault.
       prove before.key < after.key
       key = style.boundary(before.key, after.key)
-      if before.key < key <= after.key { key } else { bad_boundary() }
+      if before.key < key <= after.key and not has_nan(key) { key } else { bad_boundary() }
     }
   }
 }

@@ -36,12 +36,18 @@ Node<K: Json, V: Json> is Json
 pub data Range<K> { start: K? = none, end: K? = none }
 
 pub fn Range.has<K: Ordered>(self, key: K) -> Bool {
-  (not (@start is some(start) and key < start)) and not (@end is some(end) and key >= end)
+  // Written this way round, the tests also fail for a NaN.
+  if @start is some(start) and not (start <= key) { return false }
+  if @end is some(end) and not (key < end) { return false }
+  true
 }
 
-// Written this way round, a range between a key and a NaN is empty too.
+// A NaN has no place in the order, and nor has a key with one in it. Comparing two different keys
+// won't show that, since it stops at the first part that differs.
+fn has_nan<T: Equal>(value: T) -> Bool { value != value }
+
 fn Range.is_empty<K: Ordered>(self) -> Bool {
-  @start is some(start) and @end is some(end) and not (start < end)
+  @start is some(start) and @end is some(end) and end <= start
 }
 
 fn Range.is_before<K: Ordered>(self, other: Range<K>) -> Bool {
@@ -218,9 +224,7 @@ fn check_trees<K: Ordered, V>(trees: [Tree<K, V>], limit: Limit, edit path: List
 
   for at, tree in trees {
     path.push(at)
-
-    // Written this way round, the test also refuses a NaN, which has no place in the order.
-    if not (trees[max(0, at - 1)].key <= tree.key) { fail :unsorted(path) }
+    if has_nan(tree.key) or (at > 0 and tree.key < trees[at - 1].key) { fail :unsorted(path) }
     if at >= limit and tree.key == trees[at - limit].key { fail :too_many_equal_keys(path) }
     check_trees(tree.children, limit, edit path)
     _ = path.pop()
@@ -246,6 +250,7 @@ fn ranges_nest<K: Ordered, V>(nodes: [Node<K, V>], bounds: Range<K>) -> Bool {
     match node {
       :item(item) => if not ranges_nest(item.children, Range<K> {}) { return false }
       :group(inserted) => {
+        if has_nan(inserted.range) { return false }
         if inserted.range.is_empty() or not inserted.range.is_within(bounds) { return false }
         if earlier is some(range) and not range.is_before(inserted.range) { return false }
         if not ranges_nest(inserted.children, inserted.range) { return false }
