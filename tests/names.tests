@@ -32,6 +32,13 @@ test "names break where they differ soonest" {
     == ["Up to M", "N onward"]
 }
 
+test "a label shows the space that it ends with" {
+  keys: List<Text> = ["Anders", "Ann", "Ann lee", "Ann smith"]
+  nodes = group(leaves(keys), 2, names.style())
+  expect nodes.map(node => if node is :group(it) { it.label } else { "" })
+    == ["Before Ann␣", "Ann␣ onward"]
+}
+
 test "each character that two names share costs their break 50 points" (shared: Text) {
   (before, after) = each(("a", "b"), ("", "a"), ("é", "ê"))
   style = names.style()
