@@ -2,20 +2,36 @@
 import random
 import rangegroups { Node, Range, group, regroup }
 import time { Date }
+import unicode
 import rangegroups/dates { Dated }
 import rangegroups/names
 import ./helpers { SmallLimit, expect_rules, groupable, is_in, leaves }
 
+// Characters that leave no ink: a space, a tab, a no-break space and a zero-width joiner.
+const blanks = " \t\u{a0}\u{200d}"
+
+// The name that a person takes part of a label for. They miss blanks at its ends, but see marks.
+fn as_seen(part: Str) -> Text {
+  var name = unicode.trim_where(part, char => blanks.chars.has(char)).replace("␣", " ")
+  for char in blanks.chars {
+    name = name.replace("[U+{Int(char).hex(4).upper_ascii()}]", "{char}")
+  }
+
+  name
+}
+
+fn is_up_to(last: Str, key: Str) -> Bool { key <= last or key.starts_with(last) }
+
 // Whether someone who reads the label would expect the key in its group.
 fn reads_as_having_name(label: Str, key: Str) -> Bool {
-  if label.strip_suffix(" onward") is some(start) { return key >= start }
-  if label.strip_prefix("Before ") is some(end) { return key < end }
-  if label.strip_prefix("Up to ") is some(last) { return key <= last or key.starts_with(last) }
+  if label.strip_suffix(" onward") is some(start) { return key >= as_seen(start) }
+  if label.strip_prefix("Before ") is some(end) { return key < as_seen(end) }
+  if label.strip_prefix("Up to ") is some(last) { return is_up_to(as_seen(last), key) }
   (start, rest) = label.cut_text(" to ")
-  ending = rest else return key.starts_with(label)
-  if ending.strip_prefix("before ") is some(end) { return start <= key < end }
-  last = ending.trim_prefix("end of ")
-  start <= key and (key <= last or key.starts_with(last))
+  ending = rest else return key.starts_with(as_seen(label))
+  if key < as_seen(start) { return false }
+  if ending.strip_prefix("before ") is some(end) { return key < as_seen(end) }
+  is_up_to(as_seen(ending.trim_prefix("end of ")), key)
 }
 
 fn expect_true_labels<K: Ordered>(
@@ -30,7 +46,25 @@ fn expect_true_labels<K: Ordered>(
   }
 }
 
-const letters: List<Text> = ["a", "b", "c", "z", "A", "B", "0", "1", "9", "_", " ", "é", "ê", "語"]
+const letters: List<Text> = [
+  "a",
+  "b",
+  "c",
+  "z",
+  "A",
+  "B",
+  "0",
+  "1",
+  "9",
+  "_",
+  " ",
+  "é",
+  "ê",
+  "語",
+  "\t",
+  "\u{a0}",
+  "\u{200d}",
+]
 
 fn random_name(edit rng: random.Rng) -> Text {
   List.filled_by(rng.below(5), _ => letters[rng.below(letters.size)]).join("")
@@ -61,7 +95,7 @@ fn side_of(period: Str, key: Dated) -> Side {
     return if parts < written { :before } else { :after }
   }
 
-  if name is some(start) and key.name < start.trim_suffix(")") { :before } else { :during }
+  if name is some(start) and key.name < as_seen(start.trim_suffix(")")) { :before } else { :during }
 }
 
 fn reads_as_having_date(label: Str, key: Dated) -> Bool {
@@ -86,7 +120,7 @@ fn edge_keys() -> List<Dated> {
   for text in "0000-01-01 2024-01-01 2024-02-01 2024-03-01 2025-01-01 2025-03-01 9999-12-31".words() {
     for days in -1..=1 {
       date = Date.parse(text)?.plus_days(days) else continue
-      for name in ["", "A", "G", "Gb"] { keys.push(Dated { date, name }) }
+      for name in ["", "A", "G", "Gb", "G\u{200d}"] { keys.push(Dated { date, name }) }
     }
   }
 
