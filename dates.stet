@@ -89,7 +89,7 @@ fn period_starting(key: Dated) -> Period {
 
 fn key_text(key: Dated, period: Period) -> Text {
   date = date_text(key.date, period)
-  if key.name.is_empty() { date } else { "{date} ({key.name})" }
+  if key.name.is_empty() { date } else { "{date} ({names.visible(key.name)})" }
 }
 
 fn date_text(date: Date, period: Period) -> Text {

@@ -51,16 +51,42 @@ fn shared_bytes(before: Str, after: Str) -> Int {
 
 // A label's last part stands for all the keys that start with it, so "Ma to Me" has "Mexico".
 fn label(range: Range<Text>) -> Text {
-  end = range.end else return if range.start is some(start) { "{start} onward" } else { "All" }
-  last = last_prefix(end)
-  match (range.start, last) {
-    (none, none) => "Before {end}"
-    (none, some(prefix)) => "Up to {prefix}"
-    (some(start), none) => "{start} to before {end}"
-    (some(start), some(prefix)) if start == prefix => prefix
-    (some(start), some(prefix)) if start.starts_with(prefix) => "{start} to end of {prefix}"
-    (some(start), some(prefix)) => "{start} to {prefix}"
+  end = range.end else {
+    return if range.start is some(start) { "{visible(start)} onward" } else { "All" }
   }
+
+  match (range.start, last_prefix(end)) {
+    (none, none) => "Before {visible(end)}"
+    (none, some(last)) => "Up to {visible(last)}"
+    (some(start), none) => "{visible(start)} to before {visible(end)}"
+    (some(start), some(last)) if start == last => visible(last)
+    (some(start), some(last)) if start.starts_with(last) =>
+      "{visible(start)} to end of {visible(last)}"
+    (some(start), some(last)) => "{visible(start)} to {visible(last)}"
+  }
+}
+
+// Marks a blank at either end of a name, where a reader would miss it. Otherwise "Ann" would be in
+// a group that seems to be called "Before Ann".
+internal fn visible(name: Str) -> Text {
+  chars = name.char_list()
+  var text = ""
+  for at, char in chars {
+    is_at_end = at == 0 or at == chars.size - 1
+    if not (is_at_end and is_blank(char)) {
+      text.push_char(char)
+    } else if char == ' ' {
+      text.add("␣")
+    } else {
+      text.add("[U+{Int(char).hex(4).upper_ascii()}]")
+    }
+  }
+
+  text
+}
+
+fn is_blank(char: Char) -> Bool {
+  char.is_space() or char.is_unsafe_to_print() or unicode.is_default_ignorable(char)
 }
 
 // The prefix that comes just before `end`, as "Me" does before "Mf". There's none before "Ma",
