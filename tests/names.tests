@@ -1,4 +1,5 @@
 import rangegroups { Range, group }
+import unicode
 import rangegroups/names
 import ./helpers { leaves }
 
@@ -23,6 +24,21 @@ test "a key ignores case and accents" {
   expect names.key("Çà et là, Việt") == "Ca et la, viet"
   expect names.key("Straße") == "Strasse" and names.key("") == ""
   expect names.key("हिंदी 한글") == "हिंदी 한글"
+}
+
+test "a letter with a stroke, or without its dot, is filed under the plain letter" {
+  expect names.key("Łódź") == "Lodz" and names.key("Đặng") == "Dang" and names.key("Ærø") == "Aero"
+  expect names.key(each("IŞIK", "Işık")) == "Isik"
+}
+
+test "no character's key depends on its case, or on how its accent was typed" {
+  set_time_limit(120s)
+  for code in 0..0x3100 {
+    name = "x{try Char.of(u32(code))}"
+    key = names.key(name)
+    forms = [unicode.upper(name), unicode.lower(name), unicode.nfd(name), unicode.nfc(name)]
+    expect forms.all(form => names.key(form) == key)
+  }
 }
 
 test "names break where they differ soonest" {
