@@ -2,6 +2,7 @@
 
 pub module
 
+import text_search
 import unicode
 import ./rangegroups { Range, Style }
 
@@ -17,10 +18,17 @@ pub fn key(name: Str) -> Text {
   var plain = ""
   for char in unicode.nfd(unicode.fold_full(name)).chars {
     if is_accent(char) { continue }
-    plain.push_char(if plain.is_empty() { unicode.title_char(char) } else { char })
+
+    // A stroke, as in "ł", isn't a mark of its own, so it takes a search's folding to remove it.
+    if Int(char) > 0x7f and unicode.script(char) == :latin {
+      plain.add(text_search.fold("{char}"))
+    } else {
+      plain.push_char(char)
+    }
   }
 
-  unicode.nfc(plain)
+  (first, size) = plain.decode_char(0) else return plain
+  unicode.nfc("{unicode.title_char(first)}{plain[size..]}")
 }
 
 // The marks of other scripts are often vowels, so only Latin, Greek and Cyrillic lose theirs.
