@@ -80,6 +80,7 @@ stability.stet.
 
 Whenever `group` or `regroup` returns:
 - No node has more children than the limit, and no group has fewer than two.
+- A top level that fits gets no groups, unless it had some.
 - `ungroup` gives back exactly the tree that went in, so the items keep their order and parents.
 - Sibling ranges never overlap, and each item is within the range of the groups around it, so a key
   leads to one group only. `group_for` gives that group, and `find` gives just the items with that
@@ -105,7 +106,7 @@ How a call of `regroup` ends, which `group` just calls with no previous grouping
 - That a healthy group of groups stays while those inside it split, merge or have items between
   them, that sparse neighbors merge, and that regrouping an unchanged tree changes nothing. Random
   histories try those with nested folders, changing limits and three styles.
-- That a folder keeps its groups when siblings share its key.
+- That a folder keeps its groups when siblings share its key, and that one which fits gets none.
 - That the cuts are the best balance, against a plain search, and that a grouping has few levels.
 - That the two styles' labels read as having just the keys of their ranges, that their boundaries
   are round, how they rate breaks, and `names.key`.

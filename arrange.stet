@@ -20,6 +20,7 @@ fn arrange<K: Ordered + Copy + Owned, V: Copy + Owned>(
   claim result.size <= rules.limit and all_follow(result, rules)
   claim identical(without_groups(result), shapes_of(trees))
   claim is_row(result, Range<K> {})
+  claim if trees.size <= rules.limit and levels(previous) == 0 { levels(result) == 0 }
   claim keeps_groups(trees, previous, result, rules.limit)
   claim keeps_folders(trees, previous, members(result), rules.limit)
   claim terminates
@@ -33,6 +34,7 @@ fn arrange<K: Ordered + Copy + Owned, V: Copy + Owned>(
   while nodes.size == 1 and edit nodes[0] is :group(only) {
     invariant keeps_groups(trees, previous, nodes, rules.limit)
     invariant keeps_folders(trees, previous, members(nodes), rules.limit)
+    invariant if levels(previous) == 0 { nodes.size == trees.size and levels(nodes) == 0 }
     decreases levels(nodes)
 
     proof holds_every_tree(trees, only.children, only.range)
@@ -41,7 +43,14 @@ fn arrange<K: Ordered + Copy + Owned, V: Copy + Owned>(
     nodes = settle(children, level, everything, rules)
   }
 
-  while nodes.size > rules.limit { nodes = pack(nodes, everything, rules) }
+  while nodes.size > rules.limit {
+    invariant if trees.size <= rules.limit and levels(previous) == 0 {
+      nodes.size == trees.size and levels(nodes) == 0
+    }
+
+    nodes = pack(nodes, everything, rules)
+  }
+
   nodes
 }
 

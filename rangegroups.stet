@@ -100,6 +100,7 @@ pub fn group<K: Ordered + Copy + Owned, V: Copy + Owned>(
   claim if succeeds { identical(without_groups(result), shapes_of(trees)) }
   claim if succeeds { is_row(result, Range<K> {}) }
   claim if succeeds { all_useful(result) and all_labeled(result, style) }
+  claim if succeeds and trees.size <= limit { levels(result) == 0 }
   claim succeeds == (are_sorted(trees) and ties_fit(trees, limit))
   claim terminates
 
@@ -118,6 +119,9 @@ pub fn regroup<K: Ordered + Copy + Owned, V: Copy + Owned>(
   claim if succeeds { identical(without_groups(result), shapes_of(trees)) }
   claim if succeeds { is_row(result, Range<K> {}) }
   claim if succeeds { all_useful(result) and all_labeled(result, style) }
+
+  // Siblings that fit get no groups, unless they had some.
+  claim if succeeds and trees.size <= limit and levels(previous) == 0 { levels(result) == 0 }
 
   // Healthy groups stay. An earlier result is always a row, so then they stay in every folder.
   claim if succeeds { keeps_groups(trees, previous, result, limit) }

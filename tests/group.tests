@@ -1,5 +1,5 @@
 import random
-import rangegroups { Style, Tree, group, ungroup }
+import rangegroups { Style, Tree, find, group, ungroup }
 import sim
 import tasks
 import ./helpers { SmallLimit, depth, expect_rules, groupable, leaves, numbers, sketch, span }
@@ -9,6 +9,15 @@ fn grouped(keys: [Int], limit: Int) -> Text { sketch(group(leaves(keys), limit, 
 test "a node within the limit gets no groups" {
   expect grouped([], 3) == ""
   expect grouped([1, 2, 3], each(3, Int.max_value())) == "1 2 3"
+}
+
+test "a folder within the limit gets no groups, even among crowded siblings" (limit: SmallLimit) {
+  trees =
+    List.filled_by(limit + 1, size => Tree { key: size, value: 0, children: leaves(span(0, size)) })
+  nodes = group(trees, limit, numbers())
+  for size in 0..=limit {
+    expect find(nodes, size).map(item => depth(item.children)) == [0]
+  }
 }
 
 test "a crowded node is cut at its natural break" {
