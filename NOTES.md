@@ -13,6 +13,11 @@
   its key. So a folder is taken for the previous one whose children's keys are most like its own. It
   can be mistaken, and lose its groups, if it moves among them while most of its children change, or
   if they have much the same children. To be sure, callers would have to give each item an id.
+- **Should a stretch of poor breaks be cut as seldom as possible?** It is. With a limit of 50, 5,000
+  names like "Img_00001" get full groups, which split at their next item, while 2,000 varied names
+  beside them get about 25 each. Pricing cuts for each stretch would give more even sizes.
+- **Whose alphabet does `names.key` follow?** Nobody's. It files Å under A, Ø under O and Й under И,
+  where a Swede, a Dane or a Russian would keep them apart. Such callers need a key of their own.
 
 ## What must always hold
 1. I never see more children under one node than my limit.
@@ -28,6 +33,8 @@
 - Neighbors that are all too full or too sparse are cut afresh as one stretch, so a boundary between
   two of them can move.
 - A sparse group widens to take in the range of an emptied neighbor.
+- A group that keeps its range can still move up or down a level. Neighbors whose own inner groups
+  have gone are put under one new group, if others beside them are still deeper.
 - A new grouping leaves room to grow, so it can have a level more than the tightest packing would.
 - While the number of siblings with one key stays the same, a folder that's much like the one that
   had its position starts from that one. So does a folder that's like none of them.

@@ -35,7 +35,7 @@ a photo library.
 | Call | What it does |
 |-|-|
 | `group(trees, limit, style)` | Groups the top level of your tree, and the children of every node below it. The limit is 2 or more. |
-| `regroup(trees, previous, limit, style)` | The same, starting from an earlier result. That can be stored as JSON between runs. |
+| `regroup(trees, previous, limit, style)` | The same, starting from an earlier result. That can be stored as JSON between runs, with `json.encode_deep`, which fails at about 128 levels of folders and groups. |
 | `ungroup(nodes)` | Gives back your tree. |
 | `group_for(nodes, key)` | The one group among these siblings that a key leads to, if any. |
 | `find(nodes, key)` | The items with that key, however deep in groups they are. |
@@ -56,7 +56,8 @@ empty, overlap or don't nest.
 
 Higher ratings are more natural, and only their differences matter. A break that's 50 points better
 is worth moving a cut by half a group's size, so scale your ratings up for more natural breaks, or
-down for more even sizes. New groups aim to be half to three quarters full.
+down for more even sizes. New groups aim to be half to three quarters full, but where a stretch has
+only breaks that are much worse than the rest of its folder's, they can be full.
 
 ## What regroup changes
 A label names a group's range of keys and not its first and last items, so it stays true as they
@@ -71,7 +72,9 @@ are told apart by their children's keys, which can mistake one for another. Uniq
 | All of its folder's items | It gives way to its children. |
 | Anything else | It keeps its range and its label. |
 
-Each call reads the whole tree, and copies its keys and values. 200,000 names take about 50 ms.
+Each call reads the whole tree, and copies its keys and values. 200,000 names take about 50 ms. When
+folders with one key come or go, those with children's keys in common are compared in pairs: 1,000
+that each have the same 50 take a quarter of a second, and 4,000 take four seconds.
 
 ## What's proved
 The proofs cover any tree, limit, previous grouping and style. They're checked for Text and Dated
@@ -111,4 +114,5 @@ How a call of `regroup` ends, which `group` just calls with no previous grouping
 - That the two styles' labels read as having just the keys of their ranges, that their boundaries
   are round, how they rate breaks, and `names.key`.
 - The place that a refusal names, that a NaN is refused in any part of a key or a range, and JSON.
+- That time grows in step with the tree, for six shapes of tree.
 - That `ungroup`, `group_for` and `find` return without a panic when you call them.
