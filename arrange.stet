@@ -130,8 +130,6 @@ fn to_items<K: Ordered + Copy + Owned, V: Copy + Owned>(
   earlier = predecessors(trees, previous)
   var nodes = List<Node<K, V>>()
   for at, tree in trees {
-    invariant keeps_folders(trees[..at], previous, members(nodes), rules.limit)
-
     children = if tree.children.is_empty() {
       List<Node<K, V>>()
     } else if earlier[at] is some(known) {
@@ -280,7 +278,6 @@ fn pack<K: Ordered + Copy + Owned, V: Copy + Owned>(
 
     if at == places[next] {
       spec now = Progress { at, done: packed, start, open: piece }
-      proof open_part_is_row(row, now)
       end = boundary(piece[piece.size - 1], node, rules.style)
       enclosed = enclose(replace(edit piece, []), Range { start, end }, rules)
       proof row_is_cut(row, now, enclosed, end)

@@ -16,9 +16,6 @@ pub fn pair_up<K: Ordered + Copy + Owned>(
   holders = holders_of(before)
   var positions = List<Int>()
   for at, keys in now {
-    invariant positions.size == at
-      and every done, was in positions { was == done or 0 <= was < before.size }
-
     // Two folders can have much the same children, so without a sign of a move, position decides.
     has_stayed = now.size == before.size and overlap(keys, before[at]).is_most()
     positions.push(if has_stayed { at } else { most_like(keys, at, before, holders) })
@@ -32,11 +29,7 @@ fn holders_of<K: Ordered + Copy + Owned>(lists: [List<K>]) -> List<(K, Int)> {
   claim every pair in result { 0 <= pair.1 < lists.size }
 
   var holders = List<(K, Int)>()
-  for at, keys in lists {
-    invariant every pair in holders { 0 <= pair.1 < lists.size }
-
-    holders.append(keys.map(key => (key, at)))
-  }
+  for at, keys in lists { holders.append(keys.map(key => (key, at))) }
 
   holders.sorted()
 }
@@ -64,8 +57,6 @@ fn most_like<K: Ordered>(keys: [K], at: Int, before: [List<K>], holders: [(K, In
     invariant every holder, _ in counts { 0 <= holder < before.size }
 
     for (held, holder) in holders[holders.partition_point(pair => pair.0 < key)..] {
-      invariant every other, _ in counts { 0 <= other < before.size }
-
       if held != key { break }
       counts.increment(holder)
     }

@@ -16,7 +16,6 @@ fn predecessors<K: Ordered + Copy + Owned, V>(
 
   var found = List<read Item<K, V>?>()
   while found.size < trees.size {
-    invariant found.size <= trees.size
     invariant every at, item in found { is_predecessor(item, trees, at, previous) }
     decreases trees.size - found.size
 

@@ -72,40 +72,6 @@ proof fn folders_join<K: Ordered, V>(
   require keeps_folders(trees[middle..end], task.previous, back, task.limit)
 
   claim keeps_folders(trees[..end], task.previous, front + back, task.limit)
-
-  if is_row(task.previous, Range<K> {}) {
-    stable_folders_join(
-      trees[..middle],
-      trees[middle..end],
-      members(task.previous),
-      front,
-      back,
-      task.limit,
-    )
-  }
-}
-
-proof fn stable_folders_join<K: Ordered, V>(
-  first: [Tree<K, V>],
-  second: [Tree<K, V>],
-  known: [Item<K, V>],
-  front: [Item<K, V>],
-  back: [Item<K, V>],
-  limit: Int,
-) {
-  spec trees = first + second
-
-  require every earlier in first, later in second { earlier.key != later.key }
-  require folders_are_stable(first, known, front, limit),
-    folders_are_stable(second, known, back, limit)
-
-  claim folders_are_stable(trees, known, front + back, limit)
-
-  prove every at, tree in trees {
-    if predecessor(trees[..at], tree.key, known) is some(earlier) {
-      is_stable(tree.children, earlier.children, (front + back)[at].children, limit)
-    }
-  }
 }
 
 proof fn span_keeps_folders<K: Ordered, V>(

@@ -153,8 +153,6 @@ proof fn span_keeps_step<K: Ordered, V>(task: Refill<K, V>, now: Filled<K, V>, s
   claim is_in_step(task, now.at + 1, span.end)
   claim if is_steady(task.previous, task.trees, task.limit) { now.done == span.start }
 
-  prove has_room(span.known.range)
-
   if now.done < span.start {
     prove every node in task.previous {
       not (node is :group(known) and known.range.has(task.trees[now.done].key))
@@ -182,9 +180,6 @@ proof fn span_keeps_order<K: Ordered, V>(
 
   next = task.previous[now.at]
   front = now.nodes + between
-  prove has_room(span.known.range)
-    and starts_from(next, task.bounds.start)
-    and ends_by(next, task.bounds.end)
   items_follow(task, now, span.start, between)
   prove every node in front { precedes(node, next) }
   rows_join(front, placed, span.known.range, task.bounds)
@@ -322,9 +317,6 @@ proof fn slice_is_range<K: Ordered, V>(trees: [Tree<K, V>], range: Range<K>, sta
   require 0 <= start <= end <= trees.size
   require every at, tree in trees { range.has(tree.key) == (start <= at < end) }
   claim identical(trees_in(trees, range), trees[start..end])
-
-  prove trees_in(trees[..start], range).is_empty() and trees_in(trees[end..], range).is_empty()
-  prove identical(trees_in(trees[start..end], range), trees[start..end])
 }
 
 proof fn holds_every_tree<K: Ordered, V>(

@@ -203,9 +203,6 @@ proof fn group_follows<K: Ordered, V>(
   claim is_row(done + made + [node], bounds)
   claim is_row(rest, Range { start: kept.range.end, end: bounds.end })
   claim rest.is_empty() or can_resume(done + made + [node], kept.range.end, bounds)
-
-  stretch = Range { start, end: kept.range.end }
-  rows_join(done, made + [node], stretch, bounds)
 }
 
 proof fn row_is_cut<K: Ordered, V>(
