@@ -24,3 +24,7 @@ test "without a sign of a move, position decides" {
   expect paired("abc def", "uvw xyz") == [0, 1]
   expect paired("abc", "abc axyz") == [0, 1]
 }
+
+test "a folder that has shrunk in its place isn't taken for a smaller one that has gone" {
+  expect paired("abcdefghijkl mn avwxy", "a mn") == [0, 1]
+}

@@ -182,6 +182,10 @@ test "healthy groups of numbers stay, in folders and as the limit changes" (seed
   expect_stable_history(seed, numbers(), n => n)
 }
 
+test "the groups inside a folder stay when it loses all else, and a namesake goes" {
+  expect_stable_history(17178998745168356053, numbers(), n => n)
+}
+
 test "healthy groups of names stay, in folders and as the limit changes" (seed: u64) {
   set_time_limit(120s)
   expect_stable_history(seed, names.style(), n => n.to_radix(16, 3))
