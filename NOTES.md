@@ -36,5 +36,6 @@
 - A group that keeps its range can still move up or down a level. Neighbors whose own inner groups
   have gone are put under one new group, if others beside them are still deeper.
 - A new grouping leaves room to grow, so it can have a level more than the tightest packing would.
-- While the number of siblings with one key stays the same, a folder that's much like the one that
-  had its position starts from that one. So does a folder that's like none of them.
+- Among siblings with one key, a folder that's much like the one that had its position starts from
+  that one, unless their number has changed and another is a closer match, with over half of the two
+  folders' keys in common. A folder that's like none of them goes by position too.

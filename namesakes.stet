@@ -16,9 +16,15 @@ pub fn pair_up<K: Ordered + Copy + Owned>(
   holders = holders_of(before)
   var positions = List<Int>()
   for at, keys in now {
-    // Two folders can have much the same children, so without a sign of a move, position decides.
-    has_stayed = now.size == before.size and overlap(keys, before[at]).is_most()
-    positions.push(if has_stayed { at } else { most_like(keys, at, before, holders) })
+    // Two folders can have much the same children. So one that's like the folder that had its
+    // position is taken for another only if their number has changed, and that one is a close
+    // match.
+    is_like_own = at < before.size and overlap(keys, before[at]).is_most()
+    if is_like_own and now.size == before.size {
+      positions.push(at)
+    } else {
+      positions.push(most_like(keys, at, if is_like_own { 0.5 } else { 0.0 }, before, holders))
+    }
   }
 
   positions
@@ -47,8 +53,15 @@ fn overlap<K: Ordered>(keys: [K], others: [K]) -> Overlap {
 }
 
 // The search goes through the holders of `before`, so that a list which shares no key costs
-// nothing. Of those that are equally alike, the nearest to `at` is chosen.
-fn most_like<K: Ordered>(keys: [K], at: Int, before: [List<K>], holders: [(K, Int)]) -> Int {
+// nothing. Of those that are equally alike, the nearest to `at` is chosen. Any but the one at `at`
+// has to share more than the fraction `least`.
+fn most_like<K: Ordered>(
+  keys: [K],
+  at: Int,
+  least: F64,
+  before: [List<K>],
+  holders: [(K, Int)],
+) -> Int {
   proved require every pair in holders { 0 <= pair.1 < before.size }
   claim result == at or 0 <= result < before.size
 
@@ -67,7 +80,7 @@ fn most_like<K: Ordered>(keys: [K], at: Int, before: [List<K>], holders: [(K, In
     invariant every score in scores { 0 <= score.2 < before.size }
 
     common = Overlap { shared, size: keys.size, other_size: before[holder].size }
-    if holder == at or common.is_most() {
+    if holder == at or (common.is_most() and common.fraction() > least) {
       scores.push((-common.fraction(), (holder - at).abs(), holder))
     }
   }
