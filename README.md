@@ -47,7 +47,8 @@ empty, overlap or don't nest.
 ## Styles
 - `names.style()` is for Text keys, and breaks where names differ soonest. `names.key` makes a key
   that ignores case and accents. Keys compare by code point, so pad numbers with zeros. A label
-  marks a blank that a reader would miss, as in "Before Ann␣", with `[U+00A0]` or the like for others.
+  marks a blank that a reader would miss, as in "Before Ann␣", with `[U+00A0]` or the like for
+  others.
 - `dates.style()`, in rangegroups/dates, is for `Dated { date, name }` keys. It breaks between years,
   months or days, and uses the name to split a crowded day.
 - For any other ordered key, fill in a `Style`'s three functions: `rate` a break between two keys,
