@@ -1,6 +1,13 @@
 # Notes
 
 ## Open questions about the spec
+- **May a label end in a letter that no key has?** Today's can, in Greek or Cyrillic. The range that
+  ends just before "Ασ" reads "Up to Ας", though the name "Ας" is filed as "Ασ", in the next group.
+  Folders with no digits have to get today's labels, so the numbered styles do the same for a range
+  with no number at either end. For any other range they say "before". Saying that everywhere would
+  be truer, and would change the older styles' labels.
+
+## Decided by the owner
 - **May a group that's too sparse be merged into a healthy neighbor?** That would change the
   neighbor, and the spec says that only full or sparse groups change. So it isn't. It merges only
   with neighbors that are themselves too sparse or too full, and otherwise stays small.
@@ -24,10 +31,16 @@
 2. Taking the groups out gives me back my tree: every item, once, in its order, under its parent.
 3. The ranges of sibling groups never overlap, and an item is inside the range of each group above
    it, so a key leads me to one group only.
-4. A label tells the truth about which keys are in its group.
+4. A label tells the truth about which keys are in its group, whether or not I have an item with
+   that key yet. In the numbered styles, a number in a label means that whole number.
 5. A group that is neither too full nor too sparse keeps its range and its label, and if my tree
    hasn't changed, nothing does.
 6. A tree that can be grouped is never refused.
+7. In the numbered styles, of two names that differ only in one number, the one with the smaller
+   number comes first, however long the numbers are.
+8. No name makes a numbered style stop my program.
+9. A grouping that I stored in another style is refused, or else yields true labels. It never stops
+   my program.
 
 ## Other rules
 - Neighbors that are all too full or too sparse are cut afresh as one stretch, so a boundary between
@@ -39,3 +52,9 @@
 - Among siblings with one key, a folder that's much like the one that had its position starts from
   that one, unless their number has changed and another is a closer match, with over half of the two
   folders' keys in common. A folder that's like none of them goes by position too.
+- In the numbered styles, a break that's one piece earlier is worth 50 points, and each trailing
+  zero of its boundary's number is worth 25. The number 0 counts as having none.
+- Any break between days is more natural than any within a day. So within a day, ratings above that
+  of a first letter are squeezed together, and breaks at very round numbers can tie.
+- A numbered key is stored as `{"numbered":"Invoice 42.pdf"}`, so loading refuses the older styles'
+  keys, and they refuse these.
