@@ -7,7 +7,7 @@ import unicode
 import ./rangegroups { Range, Style }
 
 // A label that's one character shorter is worth this many points.
-const points_per_char = 50
+internal const points_per_char = 50
 
 // Breaks where names differ soonest. It works for any texts that are sorted by `<`.
 pub fn style() -> Style<Text> { Style { rate, boundary, label } }
@@ -47,7 +47,7 @@ fn boundary(before: Text, after: Text) -> Text {
   after.first_bytes(end)
 }
 
-fn shared_bytes(before: Str, after: Str) -> Int {
+internal fn shared_bytes(before: Str, after: Str) -> Int {
   claim 0 <= result <= min(before.size, after.size)
     and before.bytes[..result] == after.bytes[..result]
   claim result == min(before.size, after.size) or before[result] != after[result]
@@ -57,13 +57,16 @@ fn shared_bytes(before: Str, after: Str) -> Int {
   shared
 }
 
+fn label(range: Range<Text>) -> Text { label_with(range, last_prefix) }
+
 // A label's last part stands for all the keys that start with it, so "Ma to Me" has "Mexico".
-fn label(range: Range<Text>) -> Text {
+// `last_before` gives that part for a range's end, if there's one that a reader would understand.
+internal fn label_with(range: Range<Text>, last_before: pure fn(Str) -> Text?) -> Text {
   end = range.end else {
     return if range.start is some(start) { "{visible(start)} onward" } else { "All" }
   }
 
-  match (range.start, last_prefix(end)) {
+  match (range.start, last_before(end)) {
     (none, none) => "Before {visible(end)}"
     (none, some(last)) => "Up to {visible(last)}"
     (some(start), none) => "{visible(start)} to before {visible(end)}"
@@ -99,7 +102,7 @@ fn is_blank(char: Char) -> Bool {
 
 // The prefix that comes just before `end`, as "Me" does before "Mf". There's none before "Ma",
 // since a reader wouldn't know what comes before "a".
-fn last_prefix(end: Str) -> Text? {
+internal fn last_prefix(end: Str) -> Text? {
   var prefix = copy end
   char = try prefix.pop()
   previous = try Char.of(try u32.of(Int(char) - 1))

@@ -4,8 +4,12 @@ pub module
 
 import json { Json }
 import ./names
+import ./rangegroups { Range, Style }
 
 const digit_set = ascii_set("0123456789")
+
+// A break at a number with two more trailing zeros is as good as one that's a piece earlier.
+const points_per_zero = 25
 
 // A name as a row of pieces: each run of digits is a number, and each other character is a piece.
 //
@@ -15,6 +19,9 @@ const digit_set = ascii_set("0123456789")
 pub type Numbered { code: Text }
 
 Numbered is Ordered
+
+// Breaks where names differ soonest, and at round numbers.
+pub fn style() -> Style<Numbered> { Style { rate, boundary, label } }
 
 // A key that compares a name's numbers by value, and ignores case, accents and leading zeros.
 pub fn key(name: Str) -> Numbered { from_text(names.key(name)) }
@@ -55,3 +62,69 @@ fn number_code(number: Str) -> Text {
 
 // A number's digits are the second half of its code, and zero is its own code.
 fn plain_number(code: Str) -> Text { copy code.last_bytes(max(1, code.size / 2)) }
+
+// Splits a text or a code before the number that it ends in. If there's none, that part is empty.
+fn cut_last_number(text: Str) -> (Str, Str) {
+  stem = text.trim_end_chars(digit_set)
+  (stem, text[stem.size..])
+}
+
+fn rate(before: Numbered, after: Numbered) -> Int {
+  start = boundary(before, after).text()
+  shared_pieces = replace_numbers(start, _ => "0").char_count() - 1
+  (_, number) = cut_last_number(start)
+  zeros = if number == "0" { 0 } else { number.size - number.trim_end_chars("0").size }
+  points_per_zero * zeros - names.points_per_char * shared_pieces
+}
+
+// The start of `after`, through the first piece that differs. If that's a number in both names,
+// it's rounded down as far as leaves it above the other.
+fn boundary(before: Numbered, after: Numbered) -> Numbered {
+  claim if before < after { before < result <= after }
+
+  at = names.shared_bytes(before.code, after.code)
+  if after.code.get(at) is not some('0'..='9') {
+    return Numbered { code: names.style().boundary(before.code, after.code) }
+  }
+
+  code = after.code[..after.code.skip(at, digit_set)]
+  if before.code.get(at) is not some('0'..='9') { return Numbered { code } }
+
+  // Where the numbers differ in length, their codes differ before the first digit, which stays.
+  zeros = min(code.size - at, plain_number(cut_last_number(code).1).size) - 1
+  Numbered { code: code[..code.size - zeros] + "0".repeat(zeros) }
+}
+
+fn label(range: Range<Numbered>) -> Text {
+  label_texts(Range { start: range.start?.text(), end: range.end?.text() })
+}
+
+// Labels a range whose ends are the texts of two keys.
+internal fn label_texts(range: Range<Text>) -> Text {
+  if has_number(range.start) or has_number(range.end) {
+    names.label_with(range, last_prefix)
+  } else {
+    names.style().label(range)
+  }
+}
+
+fn has_number(name: Text?) -> Bool { name?.find_in(digit_set) is not none }
+
+// The pieces that come just before `end`, as "V1.9" does before "V1.10".
+fn last_prefix(end: Str) -> Text? {
+  (stem, number) = cut_last_number(end)
+  if not number.is_empty() { return stem + try one_less(number) }
+
+  // The letter before "σ" is "ς", which is filed as "σ", so a label can't stop there.
+  last = try names.last_prefix(end)
+  if names.key(last) == last { last } else { none }
+}
+
+// Returns none for zero.
+fn one_less(number: Str) -> Text? {
+  var front = copy number.trim_end_chars("0")
+  nines = "9".repeat(number.size - front.size)
+  if front == "1" and not nines.is_empty() { return nines }
+  digit = try front.pop()?.to_digit(10)
+  "{front}{digit - 1}{nines}"
+}

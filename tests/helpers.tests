@@ -50,6 +50,16 @@ pub fn sketch(nodes: [Node<Int, Int>]) -> Text {
     .join(" ")
 }
 
+// Writes the groups' labels and the items' values, as in "Up to M[0 1] N onward[2 3]".
+pub fn outline<K>(nodes: [Node<K, Int>]) -> Text {
+  nodes
+    .map(node => match node {
+      :item(item) => "{item.value}"
+      :group(group) => "{group.label}[{outline(group.children)}]"
+    })
+    .join(" ")
+}
+
 pub fn depth<K, V>(nodes: [Node<K, V>]) -> Int {
   nodes.map(node => if node is :group(group) { 1 + depth(group.children) } else { 0 }).max() else 0
 }

@@ -1,7 +1,9 @@
 import json
 import random
+import rangegroups { Range, group }
 import rangegroups/names
 import rangegroups/numbered { Numbered, key }
+import ./helpers { SmallLimit, groupable, leaves, outline }
 import ./pieces { pieces_of, random_name, text_of }
 
 test "numbers compare by value, and against a character as 0 does" {
@@ -53,4 +55,121 @@ test "a key is stored in plain digits" {
 test "a stored key reads back" (name: Text, number: u64) {
   stored = key("{name}{number}{name}")
   expect json.decode<Numbered>(json.encode(stored)) == stored
+}
+
+fn boundary(before: Str, after: Str) -> Text {
+  "{numbered.style().boundary(key(before), key(after))}"
+}
+
+test boundary {
+  "Scan 87", "Scan 2345.png" => "Scan 2000"
+  "Scan 120", "Scan 480"     => "Scan 400"
+  "Scan 100", "Scan 159"     => "Scan 150"
+  "v1.9", "v1.10"            => "V1.10"
+  "A", "A57b"                => "A57"
+  "A-3", "A57b"              => "A57"
+  "A57", "Abc"               => "Ab"
+  "A57", "A57語学"           => "A57語"
+}
+
+fn trailing_zeros(number: Int) -> Int { [10, 100, 1000].count(step => number % step == 0) }
+
+test "between two numbers, the boundary is the roundest, and then the largest" (seed: u64) {
+  var rng = random.new(seed)
+  low = rng.below(1 << rng.below(12))
+  between = List.filled_by(1 + rng.below(1 << rng.below(12)), i => low + 1 + i)
+  roundest = try between.max_by(number => (trailing_zeros(number), number))
+  expect boundary("V7.{low}z", "V7.{low + between.size}a") == "V7.{roundest}"
+}
+
+test "a boundary falls between any two keys, and is a key that a name could have" (seed: u64) {
+  var rng = random.new(seed)
+  keys = List.filled_by(100, _ => key(random_name(edit rng))).sorted()
+  for at in 1..keys.size {
+    if keys[at - 1] == keys[at] { continue }
+    start = numbered.style().boundary(keys[at - 1], keys[at])
+    expect keys[at - 1] < start <= keys[at] and key("{start}") == start
+  }
+}
+
+fn rate(before: Str, after: Str) -> Int { numbered.style().rate(key(before), key(after)) }
+
+test rate {
+  "A9", "B1"           => 0
+  "v1.10", "v2.0"      => -50
+  "v", "v0"            => -50
+  "v1.8", "v1.9"       => -150
+  "v1000.8", "v1000.9" => -150
+  "v1.9", "v1.10"      => -125
+  "v1.87", "v1.1234"   => -75
+}
+
+fn range(start: Str?, end: Str?) -> Range<Numbered> {
+  Range { start: start.map(name => key(name)), end: end.map(name => key(name)) }
+}
+
+fn label(start: Str?, end: Str?) -> Text { numbered.style().label(range(start, end)) }
+
+test label {
+  "Invoice 100", "Invoice 200" => "Invoice 100 to Invoice 199"
+  "invoice 007", "Invoice 8"   => "Invoice 7"
+  "V2.5", "V3"                 => "V2.5 to end of V2"
+  "V1", "V11"                  => "V1 to V10"
+  "A", "B0"                    => "A to before B0"
+  "A2b", "A2f"                 => "A2b to A2e"
+  none, "A1"                   => "Up to A0"
+  none, "A1010"                => "Up to A1009"
+  none, "A7 "                  => "Before A7␣"
+  " 7", none                   => "␣7 onward"
+  none, none                   => "All"
+  "5α", "5γ"                   => "5α to 5β"
+  none, "5σ"                   => "Before 5σ"
+  "5", "Κα"                    => "5 to before Κα"
+}
+
+test "a range has whole numbers, and not those that start with the same digits" {
+  hundreds = range("Invoice 100", "Invoice 200")
+  expect hundreds.has(key("Invoice 150.pdf")) and hundreds.has(key("invoice 0199b.pdf"))
+  expect not hundreds.has(key("Invoice 15.pdf")) and not hundreds.has(key("Invoice 1990.pdf"))
+}
+
+fn grouped(files: Str, limit: Int) -> Text {
+  keys = files.split(',').map(name => key(name)).sorted()
+  outline(group(leaves(keys), limit, numbered.style()))
+}
+
+test "numbers are grouped at the roundest one between them" {
+  expect grouped("Scan 87,scan 087,Scan 1234,Scan 01234", 2)
+    == "Up to Scan 999[0 1] Scan 1000 onward[2 3]"
+  expect grouped("Scan 120,scan 0120,Scan 480,Scan 0480", 2)
+    == "Up to Scan 399[0 1] Scan 400 onward[2 3]"
+}
+
+test "names that differ only in leading zeros count as equal keys" {
+  expect grouped("Scan 87,scan 087,SCAN 0087,Scan 1234,Scan 01234", 2) fails :too_many_equal_keys(_)
+}
+
+test "versions break at their first number" {
+  expect grouped("v1.8,v1.9,v1.10,v2.0,v2.1,v2.10", 4) == "Up to V1[0 1 2] V2 onward[3 4 5]"
+}
+
+test "numbers of forty digits are rounded and labeled" {
+  (nines, zeros) = ("9".repeat(40), "0".repeat(39))
+  expect grouped("N{nines},N{nines},N1{zeros}7,N1{zeros}7", 2)
+    == "Up to N{nines}[0 1] N1{zeros}0 onward[2 3]"
+}
+
+test "a folder with no digits gets the groups and labels of the style for names" (
+  seed: u64,
+  others: List<Text>,
+  limit: SmallLimit,
+) {
+  var rng = random.new(seed)
+  files = (List.filled_by(300, _ => random_name(edit rng)) + others).filter(
+    name => not name.bytes.any(byte => byte.is_digit())
+  )
+  plain = leaves(groupable(files.map(name => names.key(name)), limit))
+  trees = leaves(groupable(files.map(name => key(name)), limit))
+  expect outline(group(trees, limit, numbered.style()))
+    == outline(group(plain, limit, names.style()))
 }
