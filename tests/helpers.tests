@@ -1,6 +1,6 @@
 // A style for numbers, trees to try it on, and the rules of SPEC.md as checks that call none of the
 // package's code.
-import rangegroups { Node, Range, Style, Tree }
+import rangegroups { Group, Node, Range, Style, Tree }
 
 pub type SmallLimit = Int where 2 <= it <= 12
 
@@ -58,6 +58,15 @@ pub fn outline<K>(nodes: [Node<K, Int>]) -> Text {
       :group(group) => "{group.label}[{outline(group.children)}]"
     })
     .join(" ")
+}
+
+pub fn all_groups<K: Copy + Owned>(nodes: [Node<K, Int>]) -> List<Group<K, Int>> {
+  var groups = List<Group<K, Int>>()
+  for node in nodes {
+    if node is :group(inserted) { groups += all_groups(inserted.children) + [inserted] }
+  }
+
+  groups
 }
 
 pub fn depth<K, V>(nodes: [Node<K, V>]) -> Int {

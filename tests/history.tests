@@ -4,16 +4,8 @@ import rangegroups { Group, Item, Node, Range, Style, Tree, regroup, ungroup }
 import time { Date }
 import rangegroups/dates { Dated }
 import rangegroups/names
-import ./helpers { depth, expect_rules, groupable, is_in, leaves, numbers, span }
-
-fn all_groups<K: Copy + Owned>(nodes: [Node<K, Int>]) -> List<Group<K, Int>> {
-  var groups = List<Group<K, Int>>()
-  for node in nodes {
-    if node is :group(inserted) { groups += all_groups(inserted.children) + [inserted] }
-  }
-
-  groups
-}
+import rangegroups/numbered
+import ./helpers { all_groups, depth, expect_rules, groupable, is_in, leaves, numbers, span }
 
 fn has_key_in<K: Ordered>(node: Node<K, Int>, range: Range<K>) -> Bool {
   match node {
@@ -197,6 +189,11 @@ test "healthy groups of dates stay, in folders and as the limit changes" (seed: 
     date: Date.from_day_number(20_450 + n / 3),
     name: "{n % 3}",
   })
+}
+
+test "healthy groups of numbered names stay, in folders and as the limit changes" (seed: u64) {
+  set_time_limit(120s)
+  expect_stable_history(seed, numbered.style(), n => numbered.key("v{n / 120}.{n % 120}"))
 }
 
 // Folders and files share two keys, and each one's value says who it is. They come, go and change

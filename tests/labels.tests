@@ -5,7 +5,9 @@ import time { Date }
 import unicode
 import rangegroups/dates { Dated }
 import rangegroups/names
+import rangegroups/numbered
 import ./helpers { SmallLimit, expect_rules, groupable, is_in, leaves }
+import ./pieces { pieces_of, text_of }
 
 // Characters that leave no ink: a space, a tab, a no-break space and a zero-width joiner.
 const blanks = " \t\u{a0}\u{200d}"
@@ -152,4 +154,28 @@ test "dates' labels stay true as their items change" (seed: u64, limit: SmallLim
   previous = group(leaves(groupable(keys[..60], limit)), limit, dates.style())
   nodes = regroup(leaves(groupable(keys[30..], limit)), previous, limit, dates.style())
   expect_true_labels(previous + nodes, keys, reads_as_having_date)
+}
+
+// Gives every number the same width, so that the readers above take each one as a whole.
+fn padded(text: Str) -> Text {
+  mark = "[U+00A0]"  // This stands for a blank, and has no numbers.
+  if text.cut_text(mark) is (front, some(back)) { return padded(front) + mark + padded(back) }
+  expect text_of(pieces_of(text)) == text  // It has no leading zeros of its own.
+  pieces_of(text)
+    .map(piece => if piece.char == '0' { piece.digits.pad_start(90, '0') } else { "{piece.char}" })
+    .join("")
+}
+
+test "numbered names' labels are true of every name, as their items change" (
+  seed: u64,
+  limit: SmallLimit,
+) {
+  set_time_limit(120s)
+  var rng = random.new(seed)
+  keys = List.filled_by(60, _ => numbered.key(pieces.random_name(edit rng)))
+  previous = group(leaves(groupable(keys[..30], limit)), limit, numbered.style())
+  nodes = regroup(leaves(groupable(keys[10..45], limit)), previous, limit, numbered.style())
+  expect_true_labels(previous + nodes, keys, (label, key) => {
+    reads_as_having_name(padded(label), padded("{key}"))
+  })
 }

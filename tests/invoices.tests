@@ -1,0 +1,66 @@
+// Groups, stores and regroups a folder of nine thousand invoices.
+import json
+import rangegroups { Node, Tree, find, group, group_for, regroup, ungroup }
+import rangegroups/names
+import rangegroups/numbered { Numbered }
+import ./helpers { all_groups, expect_rules, span }
+
+const limit = 30
+
+fn invoices<K: Ordered + Owned>(count: Int, key_of: fn(Str) -> K) -> List<Tree<K, Int>> {
+  var trees = span(1, count + 1).map(n => Tree { key: key_of("Invoice {n}.pdf"), value: n })
+  trees.sort_with((a, b) => a.key < b.key)
+  trees
+}
+
+fn number_in(name: Str) -> Int? { name.strip_prefix("Invoice ")?.to_int() }
+
+fn expect_boundaries(nodes: [Node<Numbered, Int>], step: Int) {
+  for node in nodes {
+    :group(inserted) = node else continue
+    for edge in [inserted.range.start, inserted.range.end] {
+      if edge is some(key) {
+        expect number_in("{key}") is some(number) and number % step == 0
+      }
+    }
+
+    expect_boundaries(inserted.children, 10)
+  }
+}
+
+test "invoices are in order, between round numbers, in groups that hold what they say" {
+  nodes = group(invoices(9000, numbered.key), limit, numbered.style())
+  expect_rules(nodes, limit)
+  expect ungroup(nodes).map(tree => tree.value) == span(1, 9001)
+  expect_boundaries(nodes, 100)
+  for inserted in all_groups(nodes) {
+    label = inserted.label.replace("Up to", "Invoice 1 to").replace("onward", "to Invoice 9000")
+    (first, last) = label.cut_text(" to ")
+    expect ungroup(inserted.children).map(tree => tree.value)
+      == span(try number_in(first), 1 + try number_in(try last))
+  }
+}
+
+test "stored invoices keep their groups as more come, and can be looked up" {
+  first = group(invoices(9000, numbered.key), limit, numbered.style())
+  stored = json.decode<List<Node<Numbered, Int>>>(json.encode_deep(first))
+  expect stored == first
+
+  nodes = regroup(invoices(9020, numbered.key), stored, limit, numbered.style())
+  labels = Map.of(all_groups(nodes), inserted => (inserted.range, inserted.label))
+  for known in all_groups(first) {
+    expect known.label.ends_with("onward") or labels.get(known.range) == known.label
+  }
+
+  wanted = numbered.key("INVOICE 0042.PDF")
+  expect find(nodes, wanted).map(item => item.value) == [42]
+  expect group_for(nodes, wanted)?.label == "Up to Invoice 499"
+}
+
+test "a grouping that was stored in the other style for names doesn't load" {
+  plain = json.encode_deep(group(invoices(9000, names.key), limit, names.style()))
+  expect json.decode<List<Node<Numbered, Int>>>(plain) fails json.Error { .. }
+
+  by_number = json.encode_deep(group(invoices(90, numbered.key), limit, numbered.style()))
+  expect json.decode<List<Node<Text, Int>>>(by_number) fails json.Error { .. }
+}
