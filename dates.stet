@@ -14,10 +14,10 @@ pub data Dated { date: Date, name: Text = "" }
 Dated is Ordered, Json
 
 // The longest period that ends at a break, and how natural that makes it.
-table Period | points: Int {
-  day        | 100
-  month      | 200
-  year       | 300
+internal table Period | points: Int {
+  day                 | 100
+  month               | 200
+  year                | 300
 }
 
 // Breaks between years where it can, and otherwise between months, days or names.
@@ -45,8 +45,11 @@ fn boundary(before: Dated, after: Dated) -> Dated {
   }
 }
 
-fn label(range: Range<Dated>) -> Text {
-  if part_of_day(range) is some(text) { return text }
+fn label(range: Range<Dated>) -> Text { label_with(range, within => names.style().label(within)) }
+
+// `label_names` labels a range of one day's names.
+internal fn label_with(range: Range<Dated>, label_names: pure fn(Range<Text>) -> Text) -> Text {
+  if part_of_day(range, label_names) is some(text) { return text }
 
   // Both ends are written in the same unit, which is the longest that suits both.
   period = [range.start, range.end]
@@ -65,7 +68,7 @@ fn label(range: Range<Dated>) -> Text {
 }
 
 // Labels a range that has only some of one day's names, as in "3 Mar 2026: A to F".
-fn part_of_day(range: Range<Dated>) -> Text? {
+fn part_of_day(range: Range<Dated>, label_names: pure fn(Range<Text>) -> Text) -> Text? {
   start = try range.start
   end = try range.end
   ends_at_midnight = end.name.is_empty() and start.date.plus_days(1) == end.date
@@ -78,7 +81,7 @@ fn part_of_day(range: Range<Dated>) -> Text? {
     end: if ends_at_midnight { none } else { end.name },
   }
 
-  "{date_text(start.date, :day)}: {names.style().label(within)}"
+  "{date_text(start.date, :day)}: {label_names(within)}"
 }
 
 // The longest period that starts at the key. A key within a day counts as a day.

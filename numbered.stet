@@ -20,6 +20,9 @@ pub type Numbered { code: Text }
 
 Numbered is Ordered
 
+// The key of the empty name, which is below all others.
+pub const empty: Numbered = Numbered { code: "" }
+
 // Breaks where names differ soonest, and at round numbers.
 pub fn style() -> Style<Numbered> { Style { rate, boundary, label } }
 

@@ -5,6 +5,7 @@ import time { Date }
 import rangegroups/dates { Dated }
 import rangegroups/names
 import rangegroups/numbered
+import rangegroups/numbered_dates { NumberedDated }
 import ./helpers { all_groups, depth, expect_rules, groupable, is_in, leaves, numbers, span }
 
 fn has_key_in<K: Ordered>(node: Node<K, Int>, range: Range<K>) -> Bool {
@@ -194,6 +195,14 @@ test "healthy groups of dates stay, in folders and as the limit changes" (seed: 
 test "healthy groups of numbered names stay, in folders and as the limit changes" (seed: u64) {
   set_time_limit(120s)
   expect_stable_history(seed, numbered.style(), n => numbered.key("v{n / 120}.{n % 120}"))
+}
+
+test "healthy groups of dates with numbered names stay too" (seed: u64) {
+  set_time_limit(120s)
+  expect_stable_history(seed, numbered_dates.style(), n => NumberedDated {
+    date: Date.from_day_number(20_450 + n / 24),
+    name: numbered.key("{n % 24}"),
+  })
 }
 
 // Folders and files share two keys, and each one's value says who it is. They come, go and change

@@ -6,6 +6,7 @@ import unicode
 import rangegroups/dates { Dated }
 import rangegroups/names
 import rangegroups/numbered
+import rangegroups/numbered_dates { NumberedDated }
 import ./helpers { SmallLimit, expect_rules, groupable, is_in, leaves }
 import ./pieces { pieces_of, text_of }
 
@@ -102,7 +103,7 @@ fn side_of(period: Str, key: Dated) -> Side {
 
 fn reads_as_having_date(label: Str, key: Dated) -> Bool {
   if label == "All" { return true }
-  if label.cut_text(": ") is (day, some(part)) {
+  if label.cut_text(": ") is (day, some(part)) and not day.has('(') {
     return side_of(day, key) == :during and reads_as_having_name(part, key.name)
   }
 
@@ -177,5 +178,25 @@ test "numbered names' labels are true of every name, as their items change" (
   nodes = regroup(leaves(groupable(keys[10..45], limit)), previous, limit, numbered.style())
   expect_true_labels(previous + nodes, keys, (label, key) => {
     reads_as_having_name(padded(label), padded("{key}"))
+  })
+}
+
+test "labels of dates with numbered names are true of every key, as their items change" (
+  seed: u64,
+  limit: SmallLimit,
+) {
+  set_time_limit(120s)
+  var rng = random.new(seed)
+  days = 1 + rng.below(1 << rng.below(10))
+  keys = List.filled_by(60, _ => NumberedDated {
+    date: Date.from_day_number(20_450 + rng.below(days)),
+    name: numbered.key(pieces.random_name(edit rng)),
+  })
+
+  style = numbered_dates.style()
+  previous = group(leaves(groupable(keys[..30], limit)), limit, style)
+  nodes = regroup(leaves(groupable(keys[10..45], limit)), previous, limit, style)
+  expect_true_labels(previous + nodes, keys, (label, key) => {
+    reads_as_having_date(padded(label), Dated { date: key.date, name: padded("{key.name}") })
   })
 }

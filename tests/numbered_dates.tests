@@ -1,0 +1,89 @@
+import json
+import random
+import rangegroups { Node, Range, find, group, group_for, regroup }
+import time { Date }
+import rangegroups/dates { Dated }
+import rangegroups/names
+import rangegroups/numbered
+import rangegroups/numbered_dates { NumberedDated, style }
+import ./helpers { SmallLimit, all_groups, groupable, leaves, outline, span }
+import ./pieces { random_name }
+
+fn march(day: Int, name: Str) -> NumberedDated {
+  date = Date.of(2026, 3, day) else panic("March has no day {day}")
+  NumberedDated { date, name: numbered.key(name) }
+}
+
+fn photos() -> List<NumberedDated> {
+  ["IMG_9", "img_09", "IMG_10", "img_010"].map(name => march(3, name))
+}
+
+test "a crowded day is split by its names' numbers" {
+  expect outline(group(leaves(photos()), 2, style()))
+    == "Before 3 Mar 2026 (Img_10)[0 1] 3 Mar 2026 (Img_10) onward[2 3]"
+}
+
+fn label(start: NumberedDated, end: NumberedDated) -> Text { style().label(Range { start, end }) }
+
+test label {
+  march(3, "IMG_20"), march(3, "IMG_100") => "3 Mar 2026: Img_20 to Img_99"
+  march(3, ""), march(3, "0")             => "3 Mar 2026: Before 0"
+  march(3, "020"), march(4, "")           => "3 Mar 2026: 20 onward"
+  march(3, "020"), march(5, "100")        => "3 Mar 2026 (20) to before 5 Mar 2026 (100)"
+  march(3, ""), march(4, "")              => "3 Mar 2026"
+}
+
+fn rate_at(zeros: Int) -> Int {
+  style().rate(march(3, "9".repeat(zeros)), march(3, "1" + "0".repeat(zeros)))
+}
+
+test "a rounder number is a better break, but never as good as one between days" {
+  zeros = each(1..400)
+  expect rate_at(zeros - 1) <= rate_at(zeros) < style().rate(march(3, "7"), march(4, "7"))
+  if zeros <= 12 { expect rate_at(zeros - 1) < rate_at(zeros) }
+}
+
+test "a day of nine thousand items breaks at round numbers" {
+  stem = each("", "Img_")
+  nodes = group(leaves(span(1, 9001).map(n => march(3, "{stem}{n}.jpg"))), 30, style())
+  expect all_groups(nodes).filter_map(it => it.range.end).all(end => "{end.name}".ends_with("0"))
+  expect group_for(nodes, march(3, "{stem}777"))?.label == "3 Mar 2026: {stem}500 to {stem}999"
+}
+
+test "items with no digits get the groups and labels of the style for dates" (
+  seed: u64,
+  limit: SmallLimit,
+) {
+  var rng = random.new(seed), plain = List<Dated>(), keys = List<NumberedDated>()
+  days = 1 + rng.below(1 << rng.below(12))
+  for _ in 0..300 {
+    (date, name) = (Date.from_day_number(20_450 + rng.below(days)), random_name(edit rng))
+    if name.bytes.any(byte => byte.is_digit()) { continue }
+    plain.push(Dated { date, name: names.key(name) })
+    keys.push(NumberedDated { date, name: numbered.key(name) })
+  }
+
+  expect outline(group(leaves(groupable(keys, limit)), limit, style()))
+    == outline(group(leaves(groupable(plain, limit)), limit, dates.style()))
+}
+
+test "a grouping can be stored, regrouped and searched" {
+  first = group(leaves(photos()), 3, style())
+  stored = json.decode<List<Node<NumberedDated, Int>>>(json.encode_deep(first))
+  expect stored == first
+
+  nodes = regroup(leaves(photos() + [march(4, "IMG_1")]), stored, 3, style())
+  expect outline(nodes) == "Before 3 Mar 2026 (Img_10)[0 1] 3 Mar 2026 (Img_10) onward[2 3 4]"
+  expect find(nodes, march(3, "Img_0010")).map(item => item.value) == [2, 3]
+}
+
+test "a grouping that was stored in the other style for dates doesn't load" {
+  name = each("", "Img_10")
+  keys = span(1, 5).map(day => Dated { date: march(day, "").date, name })
+  plain = json.encode_deep(group(leaves(keys), 2, dates.style()))
+  expect json.decode<List<Node<NumberedDated, Int>>>(plain) fails json.Error { .. }
+  expect json.decode<List<Node<numbered.Numbered, Int>>>(plain) fails json.Error { .. }
+
+  by_number = json.encode_deep(group(leaves(photos()), 2, style()))
+  expect json.decode<List<Node<Dated, Int>>>(by_number) fails json.Error { .. }
+}
