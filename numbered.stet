@@ -2,6 +2,8 @@
 
 pub module
 
+part proofs/numbers
+
 import json { Json }
 import ./names
 import ./rangegroups { Range, Style }
@@ -27,7 +29,12 @@ pub const empty: Numbered = Numbered { code: "" }
 pub fn style() -> Style<Numbered> { Style { rate, boundary, label } }
 
 // A key that compares a name's numbers by value, and ignores case, accents and leading zeros.
-pub fn key(name: Str) -> Numbered { from_text(names.key(name)) }
+pub fn key(name: Str) -> Numbered {
+  claim never panics
+  claim terminates
+
+  from_text(names.key(name))
+}
 
 fn from_text(text: Str) -> Numbered { Numbered { code: replace_numbers(text, number_code) } }
 
@@ -73,6 +80,9 @@ fn cut_last_number(text: Str) -> (Str, Str) {
 }
 
 fn rate(before: Numbered, after: Numbered) -> Int {
+  claim never panics
+  claim terminates
+
   start = boundary(before, after).text()
   shared_pieces = replace_numbers(start, _ => "0").char_count() - 1
   (_, number) = cut_last_number(start)
@@ -84,6 +94,8 @@ fn rate(before: Numbered, after: Numbered) -> Int {
 // it's rounded down as far as leaves it above the other.
 fn boundary(before: Numbered, after: Numbered) -> Numbered {
   claim if before < after { before < result <= after }
+  claim never panics
+  claim terminates
 
   at = names.shared_bytes(before.code, after.code)
   if after.code.get(at) is not some('0'..='9') {
@@ -95,10 +107,16 @@ fn boundary(before: Numbered, after: Numbered) -> Numbered {
 
   // Where the numbers differ in length, their codes differ before the first digit, which stays.
   zeros = min(code.size - at, plain_number(cut_last_number(code).1).size) - 1
-  Numbered { code: code[..code.size - zeros] + "0".repeat(zeros) }
+  rounded = code[..code.size - zeros] + "0".repeat(zeros)
+  proof no_byte_is_higher(rounded.bytes, after.code.bytes)
+  proof less_past(before.code.bytes, rounded.bytes, at)
+  Numbered { code: rounded }
 }
 
 fn label(range: Range<Numbered>) -> Text {
+  claim never panics
+  claim terminates
+
   label_texts(Range { start: range.start?.text(), end: range.end?.text() })
 }
 

@@ -21,6 +21,8 @@ fn day_of(key: NumberedDated) -> Dated { Dated { date: key.date } }
 fn rate(before: NumberedDated, after: NumberedDated) -> Int {
   // Any break between days is more natural than any within one.
   claim (result >= Period.day.points) == (before.date != after.date)
+  claim never panics
+  claim terminates
 
   if before.date != after.date { return dates.style().rate(day_of(before), day_of(after)) }
   below_a_day(numbered.style().rate(before.name, after.name))
@@ -35,6 +37,8 @@ fn below_a_day(rating: Int) -> Int {
 
 fn boundary(before: NumberedDated, after: NumberedDated) -> NumberedDated {
   claim if before < after { before < result <= after }
+  claim never panics
+  claim terminates
 
   if before.date != after.date {
     return NumberedDated { date: dates.style().boundary(day_of(before), day_of(after)).date }
@@ -44,6 +48,9 @@ fn boundary(before: NumberedDated, after: NumberedDated) -> NumberedDated {
 }
 
 fn label(range: Range<NumberedDated>) -> Text {
+  claim never panics
+  claim terminates
+
   texts = Range { start: range.start.map(with_text), end: range.end.map(with_text) }
   dates.label_with(texts, numbered.label_texts)
 }

@@ -1,8 +1,10 @@
 // A generic claim is proved for the types that it's used with. These functions have the package's
-// claims proved for its own two styles, whatever the demo and the scripts happen to call.
+// claims proved for its own four styles, whatever the demo and the scripts happen to call.
 
 import ./dates { Dated }
 import ./names
+import ./numbered { Numbered }
+import ./numbered_dates { NumberedDated }
 import ./rangegroups { Limit, Style, Tree, are_sorted, group, regroup, ties_fit, ungroup }
 
 pub fn use_names(before: [Tree<Text, Text>], after: [Tree<Text, Text>], limit: Limit)
@@ -13,6 +15,19 @@ pub fn use_names(before: [Tree<Text, Text>], after: [Tree<Text, Text>], limit: L
 pub fn use_dates(before: [Tree<Dated, Text>], after: [Tree<Dated, Text>], limit: Limit)
     fails rangegroups.Problem {
   _ = change_and_ungroup(before, after, limit, dates.style())
+}
+
+pub fn use_numbered(before: [Tree<Numbered, Text>], after: [Tree<Numbered, Text>], limit: Limit)
+    fails rangegroups.Problem {
+  _ = change_and_ungroup(before, after, limit, numbered.style())
+}
+
+pub fn use_numbered_dates(
+  before: [Tree<NumberedDated, Text>],
+  after: [Tree<NumberedDated, Text>],
+  limit: Limit,
+) fails rangegroups.Problem {
+  _ = change_and_ungroup(before, after, limit, numbered_dates.style())
 }
 
 // The package never refuses a grouping of its own as the previous one.
