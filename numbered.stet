@@ -36,10 +36,58 @@ pub fn key(name: Str) -> Numbered {
   from_text(names.key(name))
 }
 
-fn from_text(text: Str) -> Numbered { Numbered { code: replace_numbers(text, number_code) } }
+// Two names that differ only in one number, once case and accents are gone, compare as those do.
+pub proof fn smaller_number_comes_first(a: Str, b: Str, front: [u8], m: [u8], n: [u8], back: [u8]) {
+  require is_whole_number(front, m, back), is_whole_number(front, n, back)
+  claim if names.key(a).bytes == front + m + back and names.key(b).bytes == front + n + back {
+    (key(a) < key(b)) == (value_of_digits(m, 10) < value_of_digits(n, 10))
+  }
+
+  code_around_number(front, m, back)
+  code_around_number(front, n, back)
+  codes_compare(code_of(front), m, n, code_of(back))
+}
+
+// The number is an unbroken run of digits, which doesn't go on into the text on either side.
+pub spec fn is_whole_number(front: [u8], number: [u8], back: [u8]) -> Bool {
+  not number.is_empty()
+    and (every byte in number { '0' <= byte <= '9' })
+    and front.last() is not some('0'..='9')
+    and back.first() is not some('0'..='9')
+}
+
+fn from_text(text: Str) -> Numbered {
+  claim result.code.bytes == code_of(text.bytes)
+
+  var code = "", rest = text
+  while cut_first_number(rest) is some((front, number, back)) {
+    invariant code.bytes + code_of(rest.bytes) == code_of(text.bytes)
+    decreases rest.size
+
+    proof code_around_number(front.bytes, number.bytes, back.bytes)
+    proof code_without_digits(front.bytes)
+    code.add(front)
+    code.add(number_code(number))
+    rest = back
+  }
+
+  proof code_without_digits(rest.bytes)
+  Numbered { code: code + rest }
+}
 
 Numbered is Shown {
-  fn text(self) -> Text { replace_numbers(@code, plain_number) }
+  fn text(self) -> Text {
+    var plain = "", rest = @code[..]
+    while cut_first_number(rest) is some((front, number, back)) {
+      decreases rest.size
+
+      plain.add(front)
+      plain.add(plain_number(number))
+      rest = back
+    }
+
+    plain + rest
+  }
 }
 
 // The older styles store a name as a bare string. Their ranges mean something else in this order,
@@ -53,25 +101,22 @@ pub Numbered is StandIn {
   fn from_stand_in(take stored: Stored) -> Numbered? { from_text(stored.numbered) }
 }
 
-fn replace_numbers(text: Str, rewrite: pure fn(Str) -> Text) -> Text {
-  var done = "", rest = text
-  while rest.find_in(digit_set) is some(start) {
-    end = rest.skip(start, digit_set)
-    done.add(rest[..start])
-    done.add(rewrite(rest[start..end]))
-    rest = rest[end..]
-  }
-
-  done + rest
+// Splits a text or a code into its first run of digits, and what's on either side of that.
+fn cut_first_number(text: Str) -> (Str, Str, Str)? {
+  start = try text.find_in(digit_set)
+  end = text.skip(start, digit_set)
+  (text[..start], text[start..end], text[end..])
 }
 
 fn number_code(number: Str) -> Text {
+  claim result.bytes == code_of_number(number.bytes)
+
   digits = number.trim_start_chars("0")
   "{"1".repeat(digits.size)}0{digits}"
 }
 
 // A number's digits are the second half of its code, and zero is its own code.
-fn plain_number(code: Str) -> Text { copy code.last_bytes(max(1, code.size / 2)) }
+fn plain_number(code: Str) -> Str { code.last_bytes(max(1, code.size / 2)) }
 
 // Splits a text or a code before the number that it ends in. If there's none, that part is empty.
 fn cut_last_number(text: Str) -> (Str, Str) {
@@ -84,10 +129,22 @@ fn rate(before: Numbered, after: Numbered) -> Int {
   claim terminates
 
   start = boundary(before, after).text()
-  shared_pieces = replace_numbers(start, _ => "0").char_count() - 1
   (_, number) = cut_last_number(start)
   zeros = if number == "0" { 0 } else { number.size - number.trim_end_chars("0").size }
-  points_per_zero * zeros - names.points_per_char * shared_pieces
+  points_per_zero * zeros - names.points_per_char * (piece_count(start) - 1)
+}
+
+fn piece_count(text: Str) -> Int {
+  var count = 0, rest = text
+  while cut_first_number(rest) is some((front, _, back)) {
+    invariant 0 <= count and count + rest.size <= text.size
+    decreases rest.size
+
+    count += front.char_count() + 1
+    rest = back
+  }
+
+  count + rest.char_count()
 }
 
 // The start of `after`, through the first piece that differs. If that's a number in both names,
