@@ -130,6 +130,10 @@ fn to_items<K: Ordered + Copy + Owned, V: Copy + Owned>(
   earlier = predecessors(trees, previous)
   var nodes = List<Node<K, V>>()
   for at, tree in trees {
+    invariant members(nodes).size == at and every done, item in members(nodes) {
+      keeps_folder(trees, done, previous, item, rules.limit)
+    }
+
     children = if tree.children.is_empty() {
       List<Node<K, V>>()
     } else if earlier[at] is some(known) {
@@ -139,10 +143,11 @@ fn to_items<K: Ordered + Copy + Owned, V: Copy + Owned>(
     }
 
     item = Item { key: tree.key, value: tree.value, children }
-    proof one_more_folder(trees, at, previous, members(nodes), item, rules.limit)
+    prove keeps_folder(trees, at, previous, item, rules.limit)
     nodes.push(:item(item))
   }
 
+  proof each_folder_is_kept(trees, previous, members(nodes), rules.limit)
   nodes
 }
 

@@ -11,6 +11,15 @@ pub fn pair_up<K: Ordered + Copy + Owned>(
   claim result.size == (old now).size
   claim every at, was in result { was == at or 0 <= was < (old before).size }
 
+  // While their number is the same, one with the keys that its position had stays there.
+  claim every at, keys in old now {
+    if (old now).size == (old before).size
+        and keys.is_sorted()
+        and identical(keys, (old before)[at]) {
+      keys.is_empty() or result[at] == at
+    }
+  }
+
   for edit keys in now { keys.dedup() }
   for edit keys in before { keys.dedup() }
   holders = holders_of(before)
@@ -48,8 +57,17 @@ fn Overlap.is_most(self) -> Bool { @shared > min(@size, @other_size) / 2 }
 fn Overlap.fraction(self) -> F64 { F64(@shared) / (F64(@size + @other_size) - F64(@shared)) }
 
 fn overlap<K: Ordered>(keys: [K], others: [K]) -> Overlap {
-  shared = keys.count(key => others.get(others.partition_point(other => other < key)) == key)
+  claim result.size == keys.size and result.other_size == others.size
+  claim if keys.is_sorted() and identical(keys, others) { result.shared == keys.size }
+
+  shared = keys.count(key => is_among(key, others))
   Overlap { shared, size: keys.size, other_size: others.size }
+}
+
+fn is_among<K: Ordered>(key: K, keys: [K]) -> Bool {
+  claim if keys.is_sorted() { result == keys.has(key) }
+
+  keys.get(keys.partition_point(other => other < key)) == key
 }
 
 // The search goes through the holders of `before`, so that a list which shares no key costs

@@ -9,7 +9,7 @@ fn predecessors<K: Ordered + Copy + Owned, V>(
   previous: [Node<K, V>],
 ) -> List<read Item<K, V>?> {
   from previous
-  proved require nests(previous, Range<K> {})
+  proved require are_sorted(trees), nests(previous, Range<K> {})
   claim result.size == trees.size
   claim every at, item in result { is_predecessor(item, trees, at, previous) }
   claim terminates
@@ -17,12 +17,14 @@ fn predecessors<K: Ordered + Copy + Owned, V>(
   var found = List<read Item<K, V>?>()
   while found.size < trees.size {
     invariant every at, item in found { is_predecessor(item, trees, at, previous) }
+    invariant divides(trees, found.size)
     decreases trees.size - found.size
 
     start = found.size
     var end = start + 1
     while end < trees.size and trees[end].key == trees[start].key { end += 1 }
     run = trees[start..end]
+    proof run_is_counted(trees, start, end)
     if run.all(tree => tree.children.is_empty()) {
       found.grow_to(end, none)
       continue
@@ -44,6 +46,8 @@ fn predecessors<K: Ordered + Copy + Owned, V>(
 
 // The keys of the items among these siblings, however deep in groups they are.
 fn keys_of<K: Copy + Owned, V>(nodes: [Node<K, V>]) -> List<K> {
+  claim identical(result, member_keys(nodes))
+
   nodes.flat_map(node => match node {
     :item(item) => [item.key]
     :group(inserted) => keys_of(inserted.children)

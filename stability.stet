@@ -21,7 +21,7 @@ pub spec fn folders_are_stable<K: Ordered, V>(
 ) -> Bool {
   opaque
   items.size == trees.size and every at, tree in trees {
-    if predecessor(trees[..at], tree.key, known) is some(earlier) {
+    if predecessor(trees, at, known) is some(earlier) {
       keeps_groups(tree.children, earlier.children, items[at].children, limit)
         and folders_are_stable(
           tree.children,
@@ -33,16 +33,27 @@ pub spec fn folders_are_stable<K: Ordered, V>(
   }
 }
 
-// The previous item with a tree's key, if only one had it and the tree is the first that has it
-// now.
+// The previous item that the tree at `at` was, where there's nothing to guess. Either only one item
+// had its key, and the tree is the first that has it now. Or as many have that key as before, and
+// the one that had the tree's position among them had the same children's keys.
 pub spec fn predecessor<K: Ordered, V>(
-  before: [Tree<K, V>],
-  key: K,
+  trees: [Tree<K, V>],
+  at: Int,
   known: [Item<K, V>],
 ) -> Item<K, V>? {
-  items = with_key(known, key)
-  if items.size == 1 and before.all(tree => tree.key != key) { items[0] } else { none }
+  tree = try trees.get(at)
+  items = with_key(known, tree.key)
+  earlier = try items.get(count_of_key(trees[..at], tree.key))
+  is_unchanged = items.size == count_of_key(trees, tree.key)
+    and identical(tree.children.map(child => child.key), member_keys(earlier.children))
+  if items.size == 1 or is_unchanged { earlier } else { none }
 }
+
+pub spec fn count_of_key<K: Ordered, V>(trees: [Tree<K, V>], key: K) -> Int {
+  trees.count(tree => tree.key == key)
+}
+
+pub spec fn member_keys<K, V>(nodes: [Node<K, V>]) -> [K] { members(nodes).map(item => item.key) }
 
 // Each previous group that's still healthy is among the nodes, unless it would hold all the trees.
 pub spec fn keeps_groups<K: Ordered, V>(

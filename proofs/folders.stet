@@ -21,7 +21,7 @@ spec fn is_predecessor<K: Ordered, V>(
   (if found is some(item) { nests(item.children, Range<K> {}) })
     and if is_row(previous, Range<K> {})
         and not trees[at].children.is_empty()
-        and predecessor(trees[..at], trees[at].key, members(previous)) is some(known) {
+        and predecessor(trees, at, members(previous)) is some(known) {
           found is some(item) and identical(item, known)
         }
 }
@@ -37,25 +37,79 @@ proof fn members_are_sound<K: Ordered, V>(nodes: [Node<K, V>]) {
   }
 }
 
-proof fn one_more_folder<K: Ordered, V>(
+// The trees from `start` to `end` are all those with one key, so counting that key gives positions.
+proof fn run_is_counted<K: Ordered, V>(trees: [Tree<K, V>], start: Int, end: Int) {
+  require 0 <= start < end <= trees.size
+  require every at, tree in trees { (tree.key == trees[start].key) == (start <= at < end) }
+  claim count_of_key(trees, trees[start].key) == end - start
+  claim every at in start..end { count_of_key(trees[..at], trees[at].key) == at - start } by {
+    count_so_far(trees, start, end, at)
+  }
+
+  count_so_far(trees, start, end, trees.size)
+}
+
+proof fn count_so_far<K: Ordered, V>(trees: [Tree<K, V>], start: Int, end: Int, done: Int) {
+  require 0 <= start < end <= trees.size, 0 <= done <= trees.size
+  require every at, tree in trees { (tree.key == trees[start].key) == (start <= at < end) }
+  claim count_of_key(trees[..done], trees[start].key) == max(0, min(done, end) - start)
+  decreases done
+
+  if done > 0 { count_so_far(trees, start, end, done - 1) }
+}
+
+// The item was made from the tree at `at`, starting from that tree's predecessor if it has one.
+spec fn keeps_folder<K: Ordered, V>(
   trees: [Tree<K, V>],
   at: Int,
   previous: [Node<K, V>],
-  items: [Item<K, V>],
   item: Item<K, V>,
   limit: Int,
-) {
-  require 0 <= at < trees.size, keeps_folders(trees[..at], previous, items, limit)
-  require if is_row(previous, Range<K> {})
-      and predecessor(trees[..at], trees[at].key, members(previous)) is some(known) {
+) -> Bool {
+  opaque
+  if is_row(previous, Range<K> {}) and predecessor(trees, at, members(previous)) is some(known) {
     (trees[at].children.is_empty() and item.children.is_empty())
       or (keeps_groups(trees[at].children, known.children, item.children, limit)
         and keeps_folders(trees[at].children, known.children, members(item.children), limit))
   }
+}
 
-  claim keeps_folders(trees[..at + 1], previous, items + [item], limit)
+proof fn each_folder_is_kept<K: Ordered, V>(
+  trees: [Tree<K, V>],
+  previous: [Node<K, V>],
+  items: [Item<K, V>],
+  limit: Int,
+) {
+  require items.size == trees.size
+  require every at, item in items { keeps_folder(trees, at, previous, item, limit) }
+  claim keeps_folders(trees, previous, items, limit)
 
   if is_row(previous, Range<K> {}) { members_are_sound(previous) }
+}
+
+// A tree's predecessor depends only on the trees with its key, which are all on its side.
+proof fn predecessor_in_part<K: Ordered, V>(
+  front: [Tree<K, V>],
+  back: [Tree<K, V>],
+  at: Int,
+  known: [Item<K, V>],
+) {
+  require 0 <= at < front.size + back.size
+  require every earlier in front, later in back { earlier.key != later.key }
+  claim if at < front.size {
+    identical(predecessor(front + back, at, known), predecessor(front, at, known))
+  } else {
+    identical(predecessor(front + back, at, known), predecessor(back, at - front.size, known))
+  }
+
+  key = (front + back)[at].key
+  if at < front.size {
+    prove count_of_key(back, key) == 0
+    prove identical((front + back)[..at], front[..at])
+  } else {
+    prove count_of_key(front, key) == 0
+    prove identical((front + back)[..at], front + back[..at - front.size])
+  }
 }
 
 proof fn folders_join<K: Ordered, V>(
@@ -72,6 +126,21 @@ proof fn folders_join<K: Ordered, V>(
   require keeps_folders(trees[middle..end], task.previous, back, task.limit)
 
   claim keeps_folders(trees[..end], task.previous, front + back, task.limit)
+
+  known = members(task.previous)
+  prove identical(trees[..end], trees[..middle] + trees[middle..end])
+  prove every at in 0..end {
+    if at < middle {
+      identical(predecessor(trees[..end], at, known), predecessor(trees[..middle], at, known))
+    } else {
+      identical(
+        predecessor(trees[..end], at, known),
+        predecessor(trees[middle..end], at - middle, known),
+      )
+    }
+  } by {
+    predecessor_in_part(trees[..middle], trees[middle..end], at, known)
+  }
 }
 
 proof fn span_keeps_folders<K: Ordered, V>(

@@ -66,6 +66,13 @@ test "each folder starts from its own previous groups" {
   ) == "4[..30(1 2) 30..(30 31)] 5[..10(1 2) 10..(30 31)] 5[..20(1 2) 20..(30 31)]"
 }
 
+test "unchanged folders with one key and the same children each keep their own groups" {
+  previous = group([folder(5, [1, 2, 11, 12]), folder(5, [1, 2, 21, 22])], 3, numbers())
+  twins = [folder(5, [1, 1, 30, 31]), folder(5, [1, 1, 30, 31])]
+  expect sketch(regroup(twins, regroup(twins, previous, 3, numbers()), 3, numbers()))
+    == "5[..10(1 1) 10..(30 31)] 5[..20(1 1) 20..(30 31)]"
+}
+
 test "a folder keeps its groups when a sibling with its key goes" {
   sibling = each(folder(5, []), folder(5, [7, 8]))
   previous = group([sibling, folder(5, [1, 2, 11, 12])], 3, numbers())
