@@ -45,12 +45,24 @@ key or more of them share a key than the limit. `regroup` also fails if the prev
 empty, overlap or don't nest.
 
 ## Styles
+Choose a numbered style if your names count things, as invoices, scans and versions do, so that 2
+comes before 10. Choose a plain one if their digits are only a code, such as a hash, or if "007" and
+"7" must differ. Names with no digits get the same groups and labels either way.
+
+| Your items | Style | Key |
+|-|-|-|
+| Names | `names.style()` | `names.key(name)` |
+| Numbered names | `numbered.style()` | `numbered.key(name)` |
+| Dated items | `dates.style()` | `Dated { date, name }` |
+| Dated items with numbered names | `numbered_dates.style()` | `NumberedDated { date, name: numbered.key(name) }` |
+
 - `names.style()` is for Text keys, and breaks where names differ soonest. `names.key` makes a key
-  that ignores case and accents. Keys compare by code point, so pad numbers with zeros. A label
+  that ignores case and accents. Keys compare by code point, so 10 comes before 2. A label
   marks a blank that a reader would miss, as in "Before Ann␣", with `[U+00A0]` or the like for
   others.
 - `dates.style()`, in rangegroups/dates, is for `Dated { date, name }` keys. It breaks between years,
   months or days, and uses the name to split a crowded day.
+- `numbered.style()` and `numbered_dates.style()` are those two for numbered names, as below.
 - For any other ordered key, fill in a `Style`'s three functions: `rate` a break between two keys,
   choose the `boundary` between them, and `label` a range. To change only the ratings, write
   `Style { ..names.style(), rate: my_rate }`.
@@ -59,6 +71,33 @@ Higher ratings are more natural, and only their differences matter. A break that
 is worth moving a cut by half a group's size, so scale your ratings up for more natural breaks, or
 down for more even sizes. New groups aim to be half to three quarters full, but where a stretch has
 only breaks that are much worse than the rest of its folder's, they can be full.
+
+## Numbered names
+```stet
+import you/rangegroups { Tree }
+import you/rangegroups/numbered { Numbered }
+
+fn main() {
+  files = ["scan 480", "Scan 9", "Scan 087", "Scan 120", "Scan 1234", "Scan 2000", "Scan 10"]
+  var trees = files.map(file => Tree<Numbered, Text> { key: numbered.key(file), value: file })
+  trees.sort_with((a, b) => a.key < b.key)
+  for node in rangegroups.group(trees, 3, numbered.style()) {
+    if node is :group(group) { Console.print(group.label) }
+  }
+}
+```
+It prints `Up to Scan 99`, `Scan 100 to Scan 999` and `Scan 1000 onward`.
+
+- **Order.** `numbered.key` ignores case and accents, and then reads a name as pieces. Each run of
+  the digits 0 to 9 is a number, of any length, and each other character is a piece, even a sign or
+  a point. Numbers compare by value, and against a character as "0" does. So "v1.9" comes before
+  "v1.10", and "Scan 007" and "scan 7" have equal keys.
+- **Breaks** are more natural at earlier pieces and at rounder numbers. With dates, any break
+  between days is more natural than any within one.
+- **Labels.** A number means that whole number, and the last part stands for every name that starts
+  with its pieces. "Scan 100 to Scan 999" has "Scan 999b.png", and not "Scan 15" or "Scan 9990".
+- **Switching styles.** A grouping that was stored in a plain style doesn't load as a numbered one,
+  or the other way round. Catch the `json.Error`, and call `group` to start afresh.
 
 ## What regroup changes
 A label names a group's range of keys and not its first and last items, so it stays true as they
@@ -73,12 +112,13 @@ are told apart by their children's keys, which can mistake one for another. Uniq
 | All of its folder's items | It gives way to its children. |
 | Anything else | It keeps its range and its label. |
 
-Each call reads the whole tree, and copies its keys and values. 200,000 names take about 50 ms. When
-folders with one key come or go, those with children's keys in common are compared in pairs: 1,000
-that each have the same 50 take a quarter of a second, and 4,000 take four seconds.
+Each call reads the whole tree, and copies its keys and values. 200,000 names take about 50 ms,
+and numbered ones about twice that. When folders with one key come or go, those with children's keys
+in common are compared in pairs: 1,000 that each have the same 50 take a quarter of a second, and
+4,000 take four seconds.
 
 ## What's proved
-The proofs cover any tree, limit, previous grouping and style. They're checked for Text and Dated
+The proofs cover any tree, limit, previous grouping and style. They're checked for the four styles'
 keys, and for Ints. The main claims are in rangegroups.stet, in the words of rules.stet and
 stability.stet.
 
@@ -94,26 +134,37 @@ Whenever `group` or `regroup` returns:
   all of its folder's items. That's proved for every group of items. For a group of groups, it's
   proved only while those are all healthy in this sense and equally deep, with no item between them.
   It holds at the top, and if the previous grouping is an earlier result, in every folder that's
-  reached by keys which no sibling shares or shared.
+  reached with nothing to guess. For each folder on the way, that means that no sibling shares or
+  shared its key, or else that as many share it as before, and the folder has its old position among
+  them and the same children's keys.
 
 How a call of `regroup` ends, which `group` just calls with no previous grouping:
 - It fails in just the cases listed above, and the kind of problem that it names is really there.
   An earlier result is never refused as the previous grouping.
 - If the style's functions return, it never loops forever, and can panic in only three ways:
-  - A style gives a bad boundary, which is checked on every call. The boundaries of `names.style()`
-    and `dates.style()` are proved to be good.
+  - A style gives a bad boundary, which is checked on every call. The boundaries of all four
+    ready-made styles are proved to be good.
   - The stack runs out. In a native build, a tree 50,000 levels deep worked, and 200,000 didn't.
   - The 128-bit cost of a row's cuts overflows, or a count of its levels does, which is checked on
     every call. Even the first takes extreme ratings and about a billion siblings.
+
+In the numbered styles:
+- Of two names that differ only in one number, once `names.key` has removed their case and accents,
+  the one with the smaller number comes first, however long the numbers are.
+- Making a key, rating a break, choosing a boundary and writing a label never panic or loop forever.
+- Any break between days is rated above any within a day.
 
 ## What's only tested
 - That a healthy group of groups stays while those inside it split, merge or have items between
   them, that sparse neighbors merge, and that regrouping an unchanged tree changes nothing. Random
   histories try those with nested folders, changing limits and three styles.
-- That a folder keeps its groups when siblings share its key, and that one which fits gets none.
+- That a folder which shares its key keeps its groups when those siblings or its children change,
+  and that a folder which fits gets none.
 - That the cuts are the best balance, against a plain search, and that a grouping has few levels.
-- That the two styles' labels read as having just the keys of their ranges, that their boundaries
+- That the four styles' labels read as having just the keys of their ranges, that their boundaries
   are round, how they rate breaks, and `names.key`.
+- The rest of the order of numbered keys, against a plain model, that names with no digits get the
+  plain styles' groups, and that a grouping stored in another style doesn't load.
 - The place that a refusal names, that a NaN is refused in any part of a key or a range, and JSON.
-- That time grows in step with the tree, for six shapes of tree.
+- That time grows in step with the tree, for six shapes of tree and three of numbered names.
 - That `ungroup`, `group_for` and `find` return without a panic when you call them.
