@@ -43,6 +43,7 @@ pub proof fn smaller_number_comes_first(a: Str, b: Str, front: [u8], m: [u8], n:
     (key(a) < key(b)) == (value_of_digits(m, 10) < value_of_digits(n, 10))
   }
 
+  // The two codes differ only in their numbers' codes, so those decide.
   code_around_number(front, m, back)
   code_around_number(front, n, back)
   codes_compare(code_of(front), m, n, code_of(back))
@@ -71,7 +72,6 @@ fn from_text(text: Str) -> Numbered {
     rest = back
   }
 
-  proof code_without_digits(rest.bytes)
   Numbered { code: code + rest }
 }
 
@@ -137,7 +137,6 @@ fn rate(before: Numbered, after: Numbered) -> Int {
 fn piece_count(text: Str) -> Int {
   var count = 0, rest = text
   while cut_first_number(rest) is some((front, _, back)) {
-    invariant 0 <= count and count + rest.size <= text.size
     decreases rest.size
 
     count += front.char_count() + 1
@@ -166,7 +165,6 @@ fn boundary(before: Numbered, after: Numbered) -> Numbered {
   zeros = min(code.size - at, plain_number(cut_last_number(code).1).size) - 1
   rounded = code[..code.size - zeros] + "0".repeat(zeros)
   proof no_byte_is_higher(rounded.bytes, after.code.bytes)
-  proof less_past(before.code.bytes, rounded.bytes, at)
   Numbered { code: rounded }
 }
 

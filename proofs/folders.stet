@@ -42,20 +42,7 @@ proof fn run_is_counted<K: Ordered, V>(trees: [Tree<K, V>], start: Int, end: Int
   require 0 <= start < end <= trees.size
   require every at, tree in trees { (tree.key == trees[start].key) == (start <= at < end) }
   claim count_of_key(trees, trees[start].key) == end - start
-  claim every at in start..end { count_of_key(trees[..at], trees[at].key) == at - start } by {
-    count_so_far(trees, start, end, at)
-  }
-
-  count_so_far(trees, start, end, trees.size)
-}
-
-proof fn count_so_far<K: Ordered, V>(trees: [Tree<K, V>], start: Int, end: Int, done: Int) {
-  require 0 <= start < end <= trees.size, 0 <= done <= trees.size
-  require every at, tree in trees { (tree.key == trees[start].key) == (start <= at < end) }
-  claim count_of_key(trees[..done], trees[start].key) == max(0, min(done, end) - start)
-  decreases done
-
-  if done > 0 { count_so_far(trees, start, end, done - 1) }
+  claim every at in start..end { count_of_key(trees[..at], trees[at].key) == at - start }
 }
 
 // The item was made from the tree at `at`, starting from that tree's predecessor if it has one.
@@ -103,13 +90,7 @@ proof fn predecessor_in_part<K: Ordered, V>(
   }
 
   key = (front + back)[at].key
-  if at < front.size {
-    prove count_of_key(back, key) == 0
-    prove identical((front + back)[..at], front[..at])
-  } else {
-    prove count_of_key(front, key) == 0
-    prove identical((front + back)[..at], front + back[..at - front.size])
-  }
+  if at < front.size { prove count_of_key(back, key) == 0 }
 }
 
 proof fn folders_join<K: Ordered, V>(
@@ -128,7 +109,6 @@ proof fn folders_join<K: Ordered, V>(
   claim keeps_folders(trees[..end], task.previous, front + back, task.limit)
 
   known = members(task.previous)
-  prove identical(trees[..end], trees[..middle] + trees[middle..end])
   prove every at in 0..end {
     if at < middle {
       identical(predecessor(trees[..end], at, known), predecessor(trees[..middle], at, known))

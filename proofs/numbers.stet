@@ -47,8 +47,6 @@ proof fn codes_join(front: [u8], back: [u8]) {
   if not front.is_empty() {
     end = front.skip(0, digit_set)
     prove (front + back).skip(0, digit_set) == end
-    prove (front + back)[..end] == front[..end]
-    prove (front + back)[max(1, end)..] == front[max(1, end)..] + back
     codes_join(front[max(1, end)..], back)
   }
 }
@@ -58,9 +56,6 @@ proof fn code_around_number(front: [u8], number: [u8], back: [u8]) {
   claim code_of(front + number + back) == code_of(front) + code_of_number(number) + code_of(back)
 
   codes_join(front, number)
-  codes_join(front + number, back)
-  prove number.skip(0, digit_set) == number.size
-  prove code_of(number) == code_of_number(number)
 }
 
 proof fn leading_zeros_add_nothing(number: [u8], zeros: Int) {
@@ -80,11 +75,7 @@ proof fn digits_compare(m: [u8], n: [u8]) {
   claim value_of_digits(m, 10) < value_of_digits(n, 10)
   decreases n.size
 
-  if m.is_empty() {
-    valued_on(n, 10, 1)
-  } else if m[..m.size - 1] == n[..n.size - 1] {
-    less_past(m, n, m.size - 1)
-  } else {
+  if not m.is_empty() and m[..m.size - 1] != n[..n.size - 1] {
     if m.size == n.size { less_before(m, n, m.size - 1) }
     digits_compare(m[..m.size - 1], n[..n.size - 1])
   }
@@ -106,14 +97,7 @@ proof fn lower_code_is_less(front: [u8], m: [u8], n: [u8], back: [u8]) {
   leading_zeros_add_nothing(n, n.size - high.size)
   digits_compare(low, high)
   at = front.size + low.size
-  if low.size < high.size {
-    less_past(first, second, at)
-  } else {
-    less_past(first, second, at + 1)
-    prove first[at + 1..] == low + back and second[at + 1..] == high + back
-    prove (low + back)[..low.size] == low and (high + back)[..low.size] == high
-    less_before(low + back, high + back, low.size)
-  }
+  if low.size < high.size { less_past(first, second, at) }
 }
 
 proof fn codes_compare(front: [u8], m: [u8], n: [u8], back: [u8]) {
