@@ -1,11 +1,14 @@
 # Notes
 
 ## Open questions about the spec
-- **May a label end in a letter that no key has?** Today's can, in Greek or Cyrillic. The range that
-  ends just before "Ασ" reads "Up to Ας", though the name "Ας" is filed as "Ασ", in the next group.
-  Folders with no digits have to get today's labels, so the numbered styles do the same for a range
-  with no number at either end. For any other range they say "before". Saying that everywhere would
-  be truer, and would change the older styles' labels.
+- **Should a label be shortened where it then reads as another range?** "1.5 to 1.9" would become
+  "1.5 to 9", and "#100 to #199" would become "#100 to 199". Those are already the labels of the
+  ranges that run up to the names "9" and "199", so rule 4 keeps both long. A label is shortened only
+  if the bare number, taken as a name, would end the range before it starts. That's always so for
+  names that start with a letter, and for "2026-3 to 9", but not for "3.1 to 3.3".
+- **Should a label mark a name that has " to " in it?** It doesn't. So a group with just the names
+  that start with "Pages 1 to 5" has the same label as the range from "Pages 1" to "Pages 5". Quotes
+  around such a name would tell them apart, but would change labels that are to read as before.
 
 ## Decided by the owner
 - **May a group that's too sparse be merged into a healthy neighbor?** That would change the
@@ -25,6 +28,9 @@
   beside them get about 25 each. Pricing cuts for each stretch would give more even sizes.
 - **Whose alphabet does `names.key` follow?** Nobody's. It files Å under A, Ø under O and Й under И,
   where a Swede, a Dane or a Russian would keep them apart. Such callers need a key of their own.
+- **May a label end in a letter that's filed as another, such as ς or й?** No, in all four styles. It
+  says "before" and gives the range's end, as in "Before Ασ" and "Ма to before Мк". Keys that a caller
+  made in small letters keep labels such as "a to l".
 
 ## What must always hold
 1. I never see more children under one node than my limit.
@@ -32,9 +38,11 @@
 3. The ranges of sibling groups never overlap, and an item is inside the range of each group above
    it, so a key leads me to one group only.
 4. A label tells the truth about which keys are in its group, whether or not I have an item with
-   that key yet. In the numbered styles, a number in a label means that whole number.
+   that key yet. In the numbered styles, a number in a label means that whole number,
+   even where it stands alone for the second name, as in "Invoice 4500 to 4519".
 5. A group that is neither too full nor too sparse keeps its range and its label, and if my tree
-   hasn't changed, nothing does.
+   hasn't changed, nothing does. That goes for a grouping that I stored earlier too, except that its
+   labels get today's wording.
 6. A tree that can be grouped is never refused.
 7. In the numbered styles, of two names that differ only in one number, the one with the smaller
    number comes first, however long the numbers are.
@@ -56,5 +64,7 @@
   zero of its boundary's number is worth 25. The number 0 counts as having none.
 - Any break between days is more natural than any within a day. So within a day, ratings above that
   of a first letter are squeezed together, and breaks at very round numbers can tie.
+- A letter that differs only in case from its key's counts as filed as another if the range's end is
+  just as `names.key` would make it. That affects a few rare letters: "Before ɰ", and not "Up to ɯ".
 - A numbered key is stored as `{"numbered":"Invoice 42.pdf"}`, so loading refuses the older styles'
   keys, and they refuse these.
