@@ -59,7 +59,8 @@ comes before 10. Choose a plain one if their digits are only a code, such as a h
 - `names.style()` is for Text keys, and breaks where names differ soonest. `names.key` makes a key
   that ignores case and accents. Keys compare by code point, so 10 comes before 2. A label
   marks a blank that a reader would miss, as in "Before Ann␣", with `[U+00A0]` or the like for
-  others.
+  others. It says "before" where it would end in a letter that's filed as another, such as й, as in
+  "Ма to before Мк". The other three styles do the same.
 - `dates.style()`, in rangegroups/dates, is for `Dated { date, name }` keys. It breaks between years,
   months or days, and uses the name to split a crowded day.
 - `numbered.style()` and `numbered_dates.style()` are those two for numbered names, as below.

@@ -109,5 +109,18 @@ internal fn last_prefix(end: Str) -> Text? {
   if not (unicode.is_letter(char) or char.is_digit()) { return none }
   if unicode.category(previous) != unicode.category(char) { return none }
   prefix.push_char(previous)
-  prefix
+  if is_filed_elsewhere(prefix, previous, end) { none } else { prefix }
+}
+
+// The letter before "σ" is "ς", which is filed as "σ", so a label can't stop there. `letter` is the
+// one that `last` ends in.
+fn is_filed_elsewhere(last: Str, letter: Char, end: Str) -> Bool {
+  if Int(letter) <= 0x7f { return false }  // None of these is, and making a key takes time.
+  filed = key(last)
+  if filed == last { return false }
+  if key(end) == end { return true }
+
+  // The caller made these keys, perhaps in small letters, so a change of case doesn't count.
+  other = filed.chars.last() else return true
+  not [other, unicode.lower_char(other), unicode.upper_char(other)].has(letter)
 }

@@ -176,24 +176,12 @@ fn label(range: Range<Numbered>) -> Text {
 }
 
 // Labels a range whose ends are the texts of two keys.
-internal fn label_texts(range: Range<Text>) -> Text {
-  if has_number(range.start) or has_number(range.end) {
-    names.label_with(range, last_prefix)
-  } else {
-    names.style().label(range)
-  }
-}
-
-fn has_number(name: Text?) -> Bool { name?.find_in(digit_set) is not none }
+internal fn label_texts(range: Range<Text>) -> Text { names.label_with(range, last_prefix) }
 
 // The pieces that come just before `end`, as "V1.9" does before "V1.10".
 fn last_prefix(end: Str) -> Text? {
   (stem, number) = cut_last_number(end)
-  if not number.is_empty() { return stem + try one_less(number) }
-
-  // The letter before "σ" is "ς", which is filed as "σ", so a label can't stop there.
-  last = try names.last_prefix(end)
-  if names.key(last) == last { last } else { none }
+  if number.is_empty() { names.last_prefix(end) } else { stem + try one_less(number) }
 }
 
 // Returns none for zero.

@@ -24,6 +24,7 @@ test label {
   "2024-02-10", "2024-03-01"       => "10 Feb 2024 to 29 Feb 2024"
   "2026-03-03", "2026-03-04"       => "3 Mar 2026"
   "2026-03-03", "2026-03-03 G"     => "3 Mar 2026: Up to F"
+  "2026-03-03", "2026-03-03 Ασ"    => "3 Mar 2026: Before Ασ"
   "2026-03-03 10", "2026-03-03 14" => "3 Mar 2026: 10 to 13"
   "2026-03-03 G", "2026-03-04"     => "3 Mar 2026: G onward"
   "2026-03-03 G", "2026-03-06"     => "3 Mar 2026 (G) to 5 Mar 2026"

@@ -1,7 +1,7 @@
 import rangegroups { Range, group }
 import unicode
 import rangegroups/names
-import ./helpers { leaves }
+import ./helpers { leaves, outline }
 
 fn label(start: Text?, end: Text?) -> Text { names.style().label(Range { start, end }) }
 
@@ -17,6 +17,36 @@ test label {
   none, "A"          => "Before A"
   "T", none          => "T onward"
   none, none         => "All"
+  "Img_45", "Img_48" => "Img_45 to Img_47"
+}
+
+test "a label says 'before' in place of a letter that's filed as another" {
+  expect label("Ма", "Мк") == "Ма to before Мк" and label("И", "К") == "И to before К"
+  expect label(none, "Ασ") == "Before Ασ" and label("Αςα", "Ασ") == "Αςα to before Ασ"
+  expect label("ма", "мк") == "ма to before мк" and label("Ma", "Mê") == "Ma to before Mê"
+  keys = ["Αρης", "Αρης", "Ασπασία", "Ασπασία"].map(name => names.key(name))
+  expect outline(group(leaves(keys), 2, names.style())) == "Before Ασ[0 1] Ασ onward[2 3]"
+}
+
+test "keys that a caller made keep their labels, whatever their case and earlier letters" {
+  expect label("a", "m") == "a to l" and label("ma", "mf") == "ma to me"
+  expect label("б", "д") == "б to г"
+    and label("σ", "υ") == "σ to τ"
+    and label(none, "τ") == "Up to σ"
+  expect label("MA", "MF") == "MA to ME" and label("МА", "МД") == "МА to МГ"
+  expect label("éa", "ém") == "éa to él" and label("Йа", "Йд") == "Йа to Йг"
+}
+
+test "whatever letter a key ends in, the name that its label stops at is filed under that name" {
+  set_time_limit(120s)
+  front = each("", "X", "가")
+  for code in 0..0x3100 {
+    end = names.key("{front}{try Char.of(u32(code))}")
+    last = label(none, end).strip_prefix("Up to ") else continue
+
+    // Some letters are blank, and are marked.
+    expect names.key(last) == last or last.contains("[U+")
+  }
 }
 
 test "a key ignores case and accents" {

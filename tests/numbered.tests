@@ -125,6 +125,7 @@ test label {
   "5α", "5γ"                   => "5α to 5β"
   none, "5σ"                   => "Before 5σ"
   "5", "Κα"                    => "5 to before Κα"
+  "Ма", "Мк"                   => "Ма to before Мк"
 }
 
 test "a range has whole numbers, and not those that start with the same digits" {
@@ -147,6 +148,10 @@ test "numbers are grouped at the roundest one between them" {
 
 test "names that differ only in leading zeros count as equal keys" {
   expect grouped("Scan 87,scan 087,SCAN 0087,Scan 1234,Scan 01234", 2) fails :too_many_equal_keys(_)
+}
+
+test "a label doesn't end in a letter that's filed as another" {
+  expect grouped("Αρης,Αρης,Ασπασία,Ασπασία", 2) == "Before Ασ[0 1] Ασ onward[2 3]"
 }
 
 test "versions break at their first number" {

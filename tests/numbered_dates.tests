@@ -31,6 +31,7 @@ test label {
   march(3, "020"), march(4, "")           => "3 Mar 2026: 20 onward"
   march(3, "020"), march(5, "100")        => "3 Mar 2026 (20) to before 5 Mar 2026 (100)"
   march(3, ""), march(4, "")              => "3 Mar 2026"
+  march(3, ""), march(3, "Ασ")            => "3 Mar 2026: Before Ασ"
 }
 
 fn rate_at(zeros: Int) -> Int {
