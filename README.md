@@ -87,7 +87,7 @@ fn main() {
   }
 }
 ```
-It prints `Up to Scan 99`, `Scan 100 to Scan 999` and `Scan 1000 onward`.
+It prints `Up to Scan 99`, `Scan 100 to 999` and `Scan 1000 onward`.
 
 - **Order.** `numbered.key` ignores case and accents, and then reads a name as pieces. Each run of
   the digits 0 to 9 is a number, of any length, and each other character is a piece, even a sign or
@@ -96,7 +96,11 @@ It prints `Up to Scan 99`, `Scan 100 to Scan 999` and `Scan 1000 onward`.
 - **Breaks** are more natural at earlier pieces and at rounder numbers. With dates, any break
   between days is more natural than any within one.
 - **Labels.** A number means that whole number, and the last part stands for every name that starts
-  with its pieces. "Scan 100 to Scan 999" has "Scan 999b.png", and not "Scan 15" or "Scan 9990".
+  with its pieces. "Scan 100 to 999" has "Scan 999b.png", and not "Scan 15" or "Scan 9990".
+- **Short labels.** Where both parts of "this to that" differ only in the number that they end in,
+  the second is just that number, as in "Box 3 page 20 to 39" and "3 Mar 2026: Img_20 to 99". It
+  stays in full if the number could be read as a name, which takes names that start with a digit or
+  a sign such as #. So "1.5 to 1.9" isn't shortened, since "1.5 to 9" runs up to the name "9".
 - **Switching styles.** A grouping that was stored in a plain style doesn't load as a numbered one,
   or the other way round. Catch the `json.Error`, and call `group` to start afresh.
 

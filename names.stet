@@ -57,11 +57,16 @@ internal fn shared_bytes(before: Str, after: Str) -> Int {
   shared
 }
 
-fn label(range: Range<Text>) -> Text { label_with(range, last_prefix) }
+fn label(range: Range<Text>) -> Text { label_with(range, last_prefix, (_, last) => last) }
 
 // A label's last part stands for all the keys that start with it, so "Ma to Me" has "Mexico".
 // `last_before` gives that part for a range's end, if there's one that a reader would understand.
-internal fn label_with(range: Range<Text>, last_before: pure fn(Str) -> Text?) -> Text {
+// `shorten` takes both parts of "this to that", and gives what to write for the second.
+internal fn label_with(
+  range: Range<Text>,
+  last_before: pure fn(Str) -> Text?,
+  shorten: pure fn(Str, Str) -> Text,
+) -> Text {
   end = range.end else {
     return if range.start is some(start) { "{visible(start)} onward" } else { "All" }
   }
@@ -73,7 +78,7 @@ internal fn label_with(range: Range<Text>, last_before: pure fn(Str) -> Text?) -
     (some(start), some(last)) if start == last => visible(last)
     (some(start), some(last)) if start.starts_with(last) =>
       "{visible(start)} to end of {visible(last)}"
-    (some(start), some(last)) => "{visible(start)} to {visible(last)}"
+    (some(start), some(last)) => "{visible(start)} to {visible(shorten(start, last))}"
   }
 }
 

@@ -1,4 +1,4 @@
-// A style for names with numbers in them, with labels such as "Invoice 100 to Invoice 199".
+// A style for names with numbers in them, with labels such as "Invoice 100 to 199".
 
 pub module
 
@@ -176,7 +176,20 @@ fn label(range: Range<Numbered>) -> Text {
 }
 
 // Labels a range whose ends are the texts of two keys.
-internal fn label_texts(range: Range<Text>) -> Text { names.label_with(range, last_prefix) }
+internal fn label_texts(range: Range<Text>) -> Text {
+  names.label_with(range, last_prefix, shorten)
+}
+
+// Just the number that `last` ends in, if `start` is the same up to a number of its own.
+fn shorten(start: Str, last: Str) -> Text {
+  (start_stem, start_number) = cut_last_number(start)
+  (stem, number) = cut_last_number(last)
+  if start_number.is_empty() or number.is_empty() or start_stem != stem { return last }
+
+  // A number is a name too, so "1.5 to 9" or "3.1 to 3" would read as a wider range.
+  (first, alone) = (from_text(start), from_text(number))
+  if first < alone or first.code.starts_with(alone.code) { last } else { number }
+}
 
 // The pieces that come just before `end`, as "V1.9" does before "V1.10".
 fn last_prefix(end: Str) -> Text? {

@@ -1,4 +1,4 @@
-// A style for dated items with numbered names, with labels such as "3 Mar 2026: Img_20 to Img_99".
+// A style for dated items with numbered names, with labels such as "3 Mar 2026: Img_20 to 99".
 
 pub module
 

@@ -34,11 +34,23 @@ test "invoices are in order, between round numbers, in groups that hold what the
   expect ungroup(nodes).map(tree => tree.value) == span(1, 9001)
   expect_boundaries(nodes, 100)
   for inserted in all_groups(nodes) {
-    label = inserted.label.replace("Up to", "Invoice 1 to").replace("onward", "to Invoice 9000")
+    label = inserted.label.replace("Up to Invoice", "Invoice 1 to").replace("onward", "to 9000")
     (first, last) = label.cut_text(" to ")
     expect ungroup(inserted.children).map(tree => tree.value)
-      == span(try number_in(first), 1 + try number_in(try last))
+      == span(try number_in(first), 1 + try last?.to_int())
   }
+}
+
+test "invoices' labels say 'Invoice' once" {
+  nodes = group(invoices(9000, numbered.key), limit, numbered.style())
+  labels = nodes.map(node => if node is :group(it) { it.label } else { "" })
+  expect labels.size == 18 and labels[17] == "Invoice 8500 onward"
+  expect labels[..3] == ["Up to Invoice 499", "Invoice 500 to 999", "Invoice 1000 to 1499"]
+
+  wanted = numbered.key("Invoice 4500")
+  outer = try group_for(nodes, wanted)
+  expect outer.label == "Invoice 4500 to 4999"
+  expect outer.children[0] is :group(inner) and inner.label == "Invoice 4500 to 4519"
 }
 
 test "stored invoices keep their groups as more come, and can be looked up" {

@@ -157,6 +157,8 @@ test "dates' labels stay true as their items change" (seed: u64, limit: SmallLim
   expect_true_labels(previous + nodes, keys, reads_as_having_date)
 }
 
+const digits = ascii_set("0123456789")
+
 // Gives every number the same width, so that the readers above take each one as a whole.
 fn padded(text: Str) -> Text {
   mark = "[U+00A0]"  // This stands for a blank, and has no numbers.
@@ -165,6 +167,20 @@ fn padded(text: Str) -> Text {
   pieces_of(text)
     .map(piece => if piece.char == '0' { piece.digits.pad_start(90, '0') } else { "{piece.char}" })
     .join("")
+}
+
+// Writes out "Scan 10 to 19", as a person would who sees that no name is from "Scan 10" up to "19".
+// Wherever the label makes sense as it stands, they take it so. Its numbers have been padded.
+fn in_full(label: Str) -> Text {
+  if label.cut_text(": ") is (day, some(part)) and day.words().any(word => months.has(word)) {
+    return "{day}: {in_full(part)}"
+  }
+
+  (start, rest) = label.cut_text(" to ")
+  last = rest else return label
+  stem = start.trim_end_chars(digits)
+  is_short = stem != start and last.trim_end_chars(digits).is_empty()
+  if is_short and not is_up_to(last, as_seen(start)) { "{start} to {stem}{last}" } else { label }
 }
 
 test "numbered names' labels are true of every name, as their items change" (
@@ -177,7 +193,7 @@ test "numbered names' labels are true of every name, as their items change" (
   previous = group(leaves(groupable(keys[..30], limit)), limit, numbered.style())
   nodes = regroup(leaves(groupable(keys[10..45], limit)), previous, limit, numbered.style())
   expect_true_labels(previous + nodes, keys, (label, key) => {
-    reads_as_having_name(padded(label), padded("{key}"))
+    reads_as_having_name(in_full(padded(label)), padded("{key}"))
   })
 }
 
@@ -197,6 +213,22 @@ test "labels of dates with numbered names are true of every key, as their items 
   previous = group(leaves(groupable(keys[..30], limit)), limit, style)
   nodes = regroup(leaves(groupable(keys[10..45], limit)), previous, limit, style)
   expect_true_labels(previous + nodes, keys, (label, key) => {
-    reads_as_having_date(padded(label), Dated { date: key.date, name: padded("{key.name}") })
+    dated = Dated { date: key.date, name: padded("{key.name}") }
+    reads_as_having_date(in_full(padded(label)), dated)
   })
+}
+
+test "a label for two numbers is true of every name, whatever comes before them" (seed: u64) {
+  var rng = random.new(seed)
+  stem = pieces.random_name(edit rng) + each("#", "a", ".")
+  low = rng.below(12)
+  high = low + 1 + rng.below(12)
+  range = Range { start: numbered.key("{stem}{low}"), end: numbered.key("{stem}{high}") }
+  label = in_full(padded(numbered.style().label(range)))
+  for number in 0..25 {
+    for name in ["{number}", "{stem}{number}", "{stem}{number}b", pieces.random_name(edit rng)] {
+      key = numbered.key(name)
+      expect reads_as_having_name(label, padded("{key}")) == is_in(key, range)
+    }
+  }
 }

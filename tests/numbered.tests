@@ -111,10 +111,10 @@ fn range(start: Str?, end: Str?) -> Range<Numbered> {
 fn label(start: Str?, end: Str?) -> Text { numbered.style().label(range(start, end)) }
 
 test label {
-  "Invoice 100", "Invoice 200" => "Invoice 100 to Invoice 199"
+  "Invoice 100", "Invoice 200" => "Invoice 100 to 199"
   "invoice 007", "Invoice 8"   => "Invoice 7"
   "V2.5", "V3"                 => "V2.5 to end of V2"
-  "V1", "V11"                  => "V1 to V10"
+  "V1", "V11"                  => "V1 to 10"
   "A", "B0"                    => "A to before B0"
   "A2b", "A2f"                 => "A2b to A2e"
   none, "A1"                   => "Up to A0"
@@ -126,6 +126,47 @@ test label {
   none, "5σ"                   => "Before 5σ"
   "5", "Κα"                    => "5 to before Κα"
   "Ма", "Мк"                   => "Ма to before Мк"
+}
+
+test "a label says the start of two names once, if they differ only in their last number" {
+  expect label("Scan 0", "Scan 10") == "Scan 0 to 9"
+  expect label("Box 3 page 20", "Box 3 page 40") == "Box 3 page 20 to 39"
+  expect label("Invoice 4500", "Invoice 4520") == "Invoice 4500 to 4519"
+  expect label("語1", "語{"9".repeat(40)}") == "語1 to {"9".repeat(39)}8"
+  expect label("10", "20") == "10 to 19"
+}
+
+test "other labels give both names in full" {
+  expect label("Invoice 7", "Invoice 8") == "Invoice 7"
+  expect label("Invoice 100", "Receipt 200") == "Invoice 100 to Receipt 199"
+  expect label("Invoice 100b", "Invoice 200") == "Invoice 100b to Invoice 199"
+  expect label("Box 3 page 20", "Box 4 page 40") == "Box 3 page 20 to Box 4 page 39"
+  expect label("Img_", "Img_200") == "Img_ to Img_199"
+  expect label("Img_1", "Img_200a") == "Img_1 to before Img_200a"
+  expect label("Img_1", "Img_200c") == "Img_1 to Img_200b"
+}
+
+test "a label isn't shortened if its number could be read as a name" {
+  expect label("1.5", "10") == "1.5 to 9" and label("1.5", "1.10") == "1.5 to 1.9"
+  expect label("#100", "200") == "#100 to 199" and label("#100", "#200") == "#100 to #199"
+  expect label("3.1", "3.4") == "3.1 to 3.3" and label("3.1", "3.3") == "3.1 to 2"
+  expect label("2026-3", "2026-10") == "2026-3 to 9" and label("31.1", "31.4") == "31.1 to 3"
+}
+
+test "no two ranges of short names have the same label" {
+  var keys = List<Numbered>()
+  for stem in ["", " ", "#", "1.", "3.", "10.", ":", "A", "A3.", "\u{a0}"] {
+    for ending in ["", "0", "1", "2", "3", "4", "10", "11", "3b"] { keys.push(key(stem + ending)) }
+  }
+
+  var labels = List<Text>()
+  for start in keys {
+    for end in keys {
+      if start < end { labels.push(numbered.style().label(Range { start, end })) }
+    }
+  }
+
+  expect Set.of(labels).size == labels.size
 }
 
 test "a range has whole numbers, and not those that start with the same digits" {

@@ -26,7 +26,10 @@ test "a crowded day is split by its names' numbers" {
 fn label(start: NumberedDated, end: NumberedDated) -> Text { style().label(Range { start, end }) }
 
 test label {
-  march(3, "IMG_20"), march(3, "IMG_100") => "3 Mar 2026: Img_20 to Img_99"
+  march(3, "IMG_20"), march(3, "IMG_100") => "3 Mar 2026: Img_20 to 99"
+  march(3, "IMG_20"), march(4, "IMG_100") => "3 Mar 2026 (Img_20) to before 4 Mar 2026 (Img_100)"
+  march(3, "1.5"), march(3, "1.10")       => "3 Mar 2026: 1.5 to 1.9"
+  march(3, ""), march(6, "")              => "3 Mar 2026 to 5 Mar 2026"
   march(3, ""), march(3, "0")             => "3 Mar 2026: Before 0"
   march(3, "020"), march(4, "")           => "3 Mar 2026: 20 onward"
   march(3, "020"), march(5, "100")        => "3 Mar 2026 (20) to before 5 Mar 2026 (100)"
@@ -48,7 +51,7 @@ test "a day of nine thousand items breaks at round numbers" {
   stem = each("", "Img_")
   nodes = group(leaves(span(1, 9001).map(n => march(3, "{stem}{n}.jpg"))), 30, style())
   expect all_groups(nodes).filter_map(it => it.range.end).all(end => "{end.name}".ends_with("0"))
-  expect group_for(nodes, march(3, "{stem}777"))?.label == "3 Mar 2026: {stem}500 to {stem}999"
+  expect group_for(nodes, march(3, "{stem}777"))?.label == "3 Mar 2026: {stem}500 to 999"
 }
 
 test "items with no digits get the groups and labels of the style for dates" (
