@@ -117,6 +117,8 @@ are told apart by their children's keys, which can mistake one for another. Uniq
 | All of its folder's items | It gives way to its children. |
 | Anything else | It keeps its range and its label. |
 
+Labels are written afresh, so a grouping that an earlier version stored gets today's wording.
+
 Each call reads the whole tree, and copies its keys and values. 200,000 names take about 50 ms,
 and numbered ones about twice that. When folders with one key come or go, those with children's keys
 in common are compared in pairs: 1,000 that each have the same 50 take a quarter of a second, and
@@ -168,6 +170,7 @@ In the numbered styles:
 - That the cuts are the best balance, against a plain search, and that a grouping has few levels.
 - That the four styles' labels read as having just the keys of their ranges, that their boundaries
   are round, how they rate breaks, and `names.key`.
+- Which labels are shortened, and which say "before".
 - The rest of the order of numbered keys, against a plain model, that names with no digits get the
   plain styles' groups, and that a grouping stored in another style doesn't load.
 - The place that a refusal names, that a NaN is refused in any part of a key or a range, and JSON.

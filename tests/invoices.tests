@@ -1,6 +1,6 @@
 // Groups, stores and regroups a folder of nine thousand invoices.
 import json
-import rangegroups { Node, Tree, find, group, group_for, regroup, ungroup }
+import rangegroups { Node, Range, Style, Tree, find, group, group_for, regroup, ungroup }
 import rangegroups/names
 import rangegroups/numbered { Numbered }
 import ./helpers { all_groups, expect_rules, span }
@@ -67,6 +67,21 @@ test "stored invoices keep their groups as more come, and can be looked up" {
   wanted = numbered.key("INVOICE 0042.PDF")
   expect find(nodes, wanted).map(item => item.value) == [42]
   expect group_for(nodes, wanted)?.label == "Up to Invoice 499"
+}
+
+// The wording from before labels were shortened.
+fn long_label(range: Range<Numbered>) -> Text {
+  label = numbered.style().label(range)
+  if label.starts_with("Up to") { label } else { label.replace(" to ", " to Invoice ") }
+}
+
+test "a grouping that was stored with long labels keeps its groups, and gets short ones" {
+  trees = invoices(9000, numbered.key)
+  text = json.encode_deep(group(trees, limit, Style { ..numbered.style(), label: long_label }))
+  expect text.contains(`"Invoice 500 to Invoice 999"`)
+
+  stored = json.decode<List<Node<Numbered, Int>>>(text)
+  expect regroup(trees, stored, limit, numbered.style()) == group(trees, limit, numbered.style())
 }
 
 test "a grouping that was stored in the other style for names doesn't load" {
