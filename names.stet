@@ -120,7 +120,9 @@ internal fn last_prefix(end: Str) -> Text? {
 // The letter before "σ" is "ς", which is filed as "σ", so a label can't stop there. `letter` is the
 // one that `last` ends in.
 fn is_filed_elsewhere(last: Str, letter: Char, end: Str) -> Bool {
-  if Int(letter) <= 0x7f { return false }  // None of these is, and making a key takes time.
+  // Making a key takes time, and can only change an ASCII letter's case.
+  if Int(letter) <= 0x7f { return false }
+
   filed = key(last)
   if filed == last { return false }
   if key(end) == end { return true }
