@@ -125,9 +125,9 @@ in common are compared in pairs: 1,000 that each have the same 50 take a quarter
 4,000 take four seconds.
 
 ## What's proved
-The proofs cover any tree, limit, previous grouping and style. They're checked for the four styles'
-keys, and for Ints. The main claims are in rangegroups.stet, in the words of rules.stet and
-stability.stet.
+The proofs cover any tree, limit and previous grouping, in the four ready-made styles. A style or a
+type of key of your own runs the same code, but that's only tested. The main claims are in
+rangegroups.stet, in the words of rules.stet and stability.stet.
 
 Whenever `group` or `regroup` returns:
 - No node has more children than the limit, and no group has fewer than two.
@@ -137,23 +137,26 @@ Whenever `group` or `regroup` returns:
   leads to one group only. `group_for` gives that group, and `find` gives just the items with that
   key, in their order.
 - Each group's label is what this call's style gives for its range.
-- A healthy group keeps its range, and so its label if the style is the same, unless it would hold
-  all of its folder's items. That's proved for every group of items. For a group of groups, it's
-  proved only while those are all healthy in this sense and equally deep, with no item between them.
-  It holds at the top, and if the previous grouping is an earlier result, in every folder that's
-  reached with nothing to guess. For each folder on the way, that means that no sibling shares or
-  shared its key, or else that as many share it as before, and the folder has its old position among
-  them and the same children's keys.
+- A healthy group keeps its range, unless it would hold all of its folder's items. Healthy means that
+  it has at least two children, at least a quarter of the limit, and no more than the limit. Part of
+  this rule is proved:
+  - **Which groups.** Every group of items. A group of groups is covered only while all the groups
+    below it are healthy and equally deep, with no item between them.
+  - **Which folders.** The top level. If the previous grouping is an earlier result, also each folder
+    inside a covered one, if no sibling shares or shared its key. One that shares its key is covered
+    only if as many share it as before, it has the same place among them, and its children's keys
+    haven't changed.
 
-How a call of `regroup` ends, which `group` just calls with no previous grouping:
-- It fails in just the cases listed above, and the kind of problem that it names is really there.
-  An earlier result is never refused as the previous grouping.
-- If the style's functions return, it never loops forever, and can panic in only three ways:
+How a call of `group` or `regroup` ends:
+- It fails only for unsorted siblings, too many equal keys or damaged previous ranges, and always
+  does for those. The kind of problem that it names is really there. An earlier result is never
+  refused as the previous grouping.
+- It never loops forever. Unless memory runs out, it can panic in only three ways:
   - A style gives a bad boundary, which is checked on every call. The boundaries of all four
     ready-made styles are proved to be good.
   - The stack runs out. In a native build, a tree 50,000 levels deep worked, and 200,000 didn't.
-  - The 128-bit cost of a row's cuts overflows, or a count of its levels does, which is checked on
-    every call. Even the first takes extreme ratings and about a billion siblings.
+  - A count overflows, which is checked on every call. By our estimate, that takes extreme ratings
+    and about a billion siblings.
 
 In the numbered styles:
 - Of two names that differ only in one number, once `names.key` has removed their case and accents,
@@ -165,9 +168,12 @@ In the numbered styles:
 - That a healthy group of groups stays while those inside it split, merge or have items between
   them, that sparse neighbors merge, and that regrouping an unchanged tree changes nothing. Random
   histories try those with nested folders, changing limits and three styles.
-- That a folder which shares its key keeps its groups when those siblings or its children change,
-  and that a folder which fits gets none.
-- That the cuts are the best balance, against a plain search, and that a grouping has few levels.
+- That a folder which shares its key keeps its groups when those siblings or its children change.
+  It doesn't always, as REVIEWS.md shows.
+- That `group` puts no groups in a folder which fits. `regroup` can, even in a new folder, if it
+  shares its key with one that had groups.
+- That a grouping has few levels, and that its cuts balance natural breaks against even sizes. They
+  aren't always the best: with a few more natural breaks than the limit, many can go unused.
 - That the four styles' labels read as having just the keys of their ranges, that their boundaries
   are round, how they rate breaks, and `names.key`.
 - Which labels are shortened, and which say "before".
