@@ -53,3 +53,49 @@ Each of these follows from README.md or NOTES.md, but could mislead a user.
   yet it gets "Up to Scan 9" and "Scan 90 onward".
 - **Decimals aren't in order of value.** In the numbered styles "0.5" comes before "0.25", and "1.05" and
   "1.5" have equal keys. README.md gives the rule, but its advice on choosing a style doesn't warn of it.
+
+## 8 Jan 2027, a second review, of commit 7bedfd5
+I looked where the first review didn't, again from a separate program, and tried:
+- 35,000 random regroups of thousands of items, with and without ties, and about 8,000 that thin out
+  the oldest invoices. I judged a group of groups by its own children, and not by its depth.
+- Raising and lowering the limit on an unchanged tree. Here and in the random regroups, a second
+  `regroup` never changed anything.
+- `names.key` on every Unicode character, against its capital, small and decomposed forms, and every
+  character in a numbered key through JSON. All agreed.
+- The years 0 and 9999, infinite keys, JSON cut short at every byte, and JSON of another style.
+- Ratings that are scaled or shifted, folders that mix two kinds of name, a tree 8,000 deep with 40
+  siblings and a shared key at each level, and both of README.md's examples.
+
+I found one more bug, which loses no data.
+
+### Bug 3: a healthy group of groups is lost, though it keeps every child
+- **Input.** `numbered.style()` and limit 20.
+  1. `group` "Invoice 1" to "Invoice 9000". The top starts with "Up to Invoice 999" and
+     "Invoice 1000 to 1999". The second has ten groups, "Invoice 1000 to 1099" and so on.
+  2. Of the invoices below 1800, keep only the multiples of 5, and `regroup`.
+- **Right answer.** "Invoice 1000 to 1999" stays. All ten of its children are still there, with their
+  ranges and labels, and each is healthy. Ten is neither too full nor too sparse, and SPEC.md and
+  rule 5 in NOTES.md let only such groups change. It does stay if the same invoices go 50 numbers at
+  a time, with a `regroup` after each.
+- **What it did.** "Invoice 1000 to 1999" is gone. The top starts with a new "Up to Invoice 1999",
+  which is itself too sparse, with four children: "Up to Invoice 999", a new "Invoice 1000 to 1799",
+  "Invoice 1800 to 1899" and "Invoice 1900 to 1999". Putting the invoices back doesn't bring it back.
+  NOTES.md allows a new group around neighbors whose inner groups have gone, but not the loss of
+  their healthy parent.
+- **Also seen** at limits 10, 12 and 30. The 8,000 thinnings lost 94 such groups in all. With 20,000
+  invoices at limit 30, keeping the multiples of 20 below 8000 loses "Invoice 5000 to 9999".
+
+### For the owner to decide
+- **New groups can be only a quarter full.** The 208 names "aa" to "ah", "ba" to "bh" and so on to "zh"
+  get 13 groups of 16 at limit 30. Beside "IMG_0000" to "IMG_1999" they get 26 groups of 8, each one
+  removal from too sparse. README.md warns only that new groups can be fuller than they aim to be.
+- **A higher limit can leave a folder much deeper than it need be.** 9,000 invoices grouped at limit 3
+  and regrouped at 12 have six levels of groups, where `group` gives four. From 2 to 8 it's 13, against
+  four. That follows from rule 5. Should README.md advise calling `group` after raising the limit?
+- **A new grouping can have two levels more than the tightest,** where NOTES.md says one. I saw it only
+  at limit 4: "Invoice 1" to "Invoice 16384" get eight levels of groups, and six would hold them.
+- **Hebrew and Arabic vowel marks count in a key,** so "שָׁלוֹם" isn't found under "שלום". README.md says
+  that `names.key` ignores accents, and only a comment in names.stet says in which scripts.
+- **README.md's time for folders with one key looks like that of Int keys.** Removing one of 4,000 that
+  have the same 50 children took 8 s with Int keys, 15 s with names and 18 s with numbered names. It
+  says four seconds, on a machine that seems about twice as fast.
