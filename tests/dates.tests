@@ -4,7 +4,7 @@ import rangegroups { Node, Range, group }
 import time { Date }
 import rangegroups/dates { Dated }
 import rangegroups/names
-import ./helpers { SmallLimit, expect_rules, groupable, leaves }
+import ./helpers { SmallLimit, expect_rules, groupable, labels, leaves }
 
 // Reads "2026-03-01" or "2026-03-01 name". An empty text is an open end.
 fn dated(text: Str) -> Dated? {
@@ -34,10 +34,6 @@ test label {
   "", "0000-01-01"                 => "Before 0"
   "9999-12-01", ""                 => "Dec 9999 onward"
   "", ""                           => "All"
-}
-
-fn labels(nodes: [Node<Dated, Int>]) -> List<Text> {
-  nodes.filter_map(node => if node is :group(inserted) { copy inserted.label } else { none })
 }
 
 test "three years of days are grouped by year, and then by month" {

@@ -60,6 +60,11 @@ pub fn outline<K>(nodes: [Node<K, Int>]) -> Text {
     .join(" ")
 }
 
+// The labels of the groups among these siblings.
+pub fn labels<K, V>(nodes: [Node<K, V>]) -> List<Text> {
+  nodes.filter_map(node => if node is :group(inserted) { copy inserted.label } else { none })
+}
+
 pub fn all_groups<K: Copy + Owned>(nodes: [Node<K, Int>]) -> List<Group<K, Int>> {
   var groups = List<Group<K, Int>>()
   for node in nodes {
