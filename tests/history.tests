@@ -1,6 +1,6 @@
 // Regroups a tree again and again as it changes.
 import random
-import rangegroups { Group, Item, Node, Range, Style, Tree, regroup, ungroup }
+import rangegroups { Group, Item, Node, Range, Style, Tree, group, regroup, ungroup }
 import time { Date }
 import rangegroups/dates { Dated }
 import rangegroups/names
@@ -26,21 +26,68 @@ fn children_now<K: Ordered>(nodes: [Node<K, Int>], range: Range<K>, levels: Int)
   })
 }
 
+fn is_healthy(size: Int, limit: Int) -> Bool { 2 <= size <= limit and size * 4 >= limit }
+
+// The children of a previous group that are still there, healthy and no deeper than they were.
+fn survivors<K: Ordered + Key + Copy + Owned>(
+  known: Group<K, Int>,
+  groups: Map<Range<K>, Group<K, Int>>,
+  limit: Int,
+) -> List<Range<K>> {
+  known.children.filter_map(child => {
+    :group(earlier) = child else return none
+    now = try groups.get(earlier.range)
+    is_same =
+      is_healthy(now.children.size, limit) and depth(now.children) <= depth(earlier.children)
+    if is_same { copy earlier.range } else { none }
+  })
+}
+
+// The fewest and the most children that a previous group is left with: those that survive, and the
+// ones that its other keys need. Groups of items split side by side, and others may get deeper.
+fn own_children<K: Ordered + Copy + Owned>(
+  known: Group<K, Int>,
+  kept: [Range<K>],
+  keys: [K],
+  limit: Int,
+) -> (Int, Int) {
+  var fewest: Int = kept.size, most: Int = kept.size
+  for at in 0..=kept.size {
+    start = if at == 0 { known.range.start } else { kept[at - 1].end else continue }
+    end = if at == kept.size { known.range.end } else { kept[at].start else continue }
+    inside = keys.filter(key => is_in(key, Range { start, end }))
+    sources = known.children.filter(
+      child => child is :group(it) and inside.any(key => is_in(key, it.range))
+    )
+    fewest += if depth(sources) == 1 { inside.size.ceil_div(limit) } else { min(inside.size, 1) }
+    most += if inside.size <= limit { min(inside.size, 1) } else { inside.size }
+  }
+
+  (fewest, most)
+}
+
 fn expect_stable<K: Ordered + Key + Copy + Owned>(
   previous: [Node<K, Int>],
   nodes: [Node<K, Int>],
   limit: Int,
 ) {
-  labels = Map.of(all_groups(nodes), inserted => (inserted.range, inserted.label))
+  groups = Map.of(all_groups(nodes), inserted => (inserted.range, inserted))
+  keys = all_items(nodes).map(item => item.key)
   for known in all_groups(previous) {
-    if labels.get(known.range) is some(label) {
-      expect label == known.label
-      continue
-    }
+    kept = survivors(known, groups, limit)
+    if groups.get(known.range) is some(now) {
+      expect now.label == known.label
 
-    size = children_now(nodes, known.range, depth(known.children))
-    is_all_that_is_left = ungroup(nodes).all(tree => is_in(tree.key, known.range))
-    expect size > limit or size < 2 or size * 4 < limit or is_all_that_is_left
+      // If no child has changed, none is put in a new group.
+      is_intact = kept.size == known.children.size and is_healthy(kept.size, limit)
+      if is_intact and own_children(known, kept, keys, limit).1 == kept.size {
+        expect now.children.size == kept.size
+      }
+    } else if not keys.all(key => is_in(key, known.range)) {
+      expect not is_healthy(children_now(nodes, known.range, depth(known.children)), limit)
+      (fewest, most) = own_children(known, kept, keys, limit)
+      expect not (is_healthy(fewest, limit) and is_healthy(most, limit))
+    }
   }
 }
 
@@ -116,6 +163,28 @@ test "through any history, the rules hold and healthy groups stay" (
 
     keys = groupable(keys, limit)
     previous = checked_regroup(leaves(keys), previous, limit, numbers())
+  }
+}
+
+// Below a limit of 9, no group that has two children is too sparse.
+type LargerLimit = Int where 9 <= it <= 20
+
+test "healthy groups stay as stretches of a deep folder thin out and fill up" (
+  seed: u64,
+  limit: LargerLimit,
+) {
+  set_time_limit(120s)
+  var rng = random.new(seed), keys = span(0, 2000)
+  var previous = group(leaves(keys), limit, numbers())
+  for _ in 0..4 {
+    (low, step) = (rng.below(2000), 1 + rng.below(1 << rng.below(5)))
+    high = low + rng.below(800)
+    keys.retain(key => not (low <= key < high))
+    keys = (keys + span(low, high, step)).sorted()
+    nodes = regroup(leaves(keys), previous, limit, numbers())
+    expect_stable(previous, nodes, limit)
+    expect regroup(leaves(keys), nodes, limit, numbers()) == nodes
+    previous = nodes
   }
 }
 
