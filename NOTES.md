@@ -41,8 +41,8 @@
    that key yet. In the numbered styles, a number in a label means that whole number,
    even where it stands alone for the second name, as in "Invoice 4500 to 4519".
 5. A group that is neither too full nor too sparse keeps its range and its label, and if my tree
-   hasn't changed, nothing does. That goes for a grouping that I stored earlier too, except that its
-   labels get today's wording.
+   hasn't changed, nothing does. Its health goes by its own children, however deep each is. That goes
+   for a grouping that I stored earlier too, except that its labels get today's wording.
 6. A tree that can be grouped is never refused.
 7. In the numbered styles, of two names that differ only in one number, the one with the smaller
    number comes first, however long the numbers are.
@@ -54,8 +54,10 @@
 - Neighbors that are all too full or too sparse are cut afresh as one stretch, so a boundary between
   two of them can move.
 - A sparse group widens to take in the range of an emptied neighbor.
-- A group that keeps its range can still move up or down a level. Neighbors whose own inner groups
-  have gone are put under one new group, if others beside them are still deeper.
+- A group's own children are counted after they have split and merged. What they split or merge
+  into is no deeper than the deepest of them, whatever their healthy siblings' depth.
+- A group that keeps its range can still move up or down a level. If its parent is too full or too
+  sparse, shallow neighbors are put under one new group, where others beside them are deeper.
 - A new grouping leaves room to grow, so it can have a level more than the tightest packing would.
 - Among siblings with one key, a folder that's much like the one that had its position starts from
   that one, unless their number has changed and another is a closer match, with over half of the two

@@ -117,6 +117,8 @@ are told apart by their children's keys, which can mistake one for another. Uniq
 | All of its folder's items | It gives way to its children. |
 | Anything else | It keeps its range and its label. |
 
+A group's children are those directly inside it, however deep each of them is.
+
 Labels are written afresh, so a grouping that an earlier version stored gets today's wording.
 
 Each call reads the whole tree, and copies its keys and values. 200,000 names take about 50 ms,
@@ -141,7 +143,7 @@ Whenever `group` or `regroup` returns:
   it has at least two children, at least a quarter of the limit, and no more than the limit. Part of
   this rule is proved:
   - **Which groups.** Every group of items. A group of groups is covered only while all the groups
-    below it are healthy and equally deep, with no item between them.
+    below it are covered and healthy, however deep each is, with no item between them.
   - **Which folders.** The top level. If the previous grouping is an earlier result, also each folder
     inside a covered one, if no sibling shares or shared its key. One that shares its key is covered
     only if as many share it as before, it has the same place among them, and its children's keys

@@ -29,7 +29,7 @@ fn arrange<K: Ordered + Copy + Owned, V: Copy + Owned>(
   everything = Range<K> {}
 
   // allow(deep-input): each call goes one level down the user's tree or the previous groups.
-  var nodes = refill(trees, previous, everything, rules)
+  var nodes = refill(trees, previous, everything, 0, rules)
   proof ties_carry_over(trees, rules.limit)
   while nodes.size == 1 and edit nodes[0] is :group(only) {
     invariant keeps_groups(trees, previous, nodes, rules.limit)
@@ -39,8 +39,8 @@ fn arrange<K: Ordered + Copy + Owned, V: Copy + Owned>(
 
     proof holds_every_tree(trees, only.children, only.range)
     children = replace(edit only.children, [])
-    level = height(children)
-    nodes = settle(children, level, everything, rules)
+    (origins, level) = (List.filled(children.size, 0), height(children))
+    nodes = settle(children, origins, level, everything, rules)
   }
 
   while nodes.size > rules.limit {
@@ -56,14 +56,16 @@ fn arrange<K: Ordered + Copy + Owned, V: Copy + Owned>(
 
 // Puts the trees, which are all within `bounds`, into the previous groups, and mends those from the
 // bottom up. The row that it returns may be too long or too short, which is its parent's concern.
+// It's too short if it has fewer than `fewest` nodes.
 fn refill<K: Ordered + Copy + Owned, V: Copy + Owned>(
   trees: [Tree<K, V>],
   previous: [Node<K, V>],
   bounds: Range<K>,
+  fewest: Int,
   rules: Rules<K>,
 ) -> List<Node<K, V>> {
   proved require are_sorted(trees), nests(previous, bounds), trees.all(tree => bounds.has(tree.key))
-  proved require ties_fit(trees, rules.limit)
+  proved require ties_fit(trees, rules.limit), fewest <= cuts.min_size(rules.limit)
   claim all_follow(result, rules)
   claim identical(without_groups(result), shapes_of(trees))
   claim is_row(result, bounds)
@@ -72,11 +74,17 @@ fn refill<K: Ordered + Copy + Owned, V: Copy + Owned>(
   claim keeps_folders(trees, previous, members(result), rules.limit)
   decreases (weight(trees), 1, levels(previous))
 
-  var nodes = List<Node<K, V>>(), done = 0
+  min_size = cuts.min_size(rules.limit)
+  var nodes = List<Node<K, V>>(), origins = List<Int>(), done = 0
   spec task = Refill { trees, previous, bounds, limit: rules.limit }
   proof refill_begins(task)
   for at, node in previous {
     invariant 0 <= done <= trees.size and is_refilled(task, Filled { at, done, nodes })
+    invariant origins.size == nodes.size
+      and every origin in origins { 0 <= origin <= levels(previous) }
+    invariant if is_steady(previous, trees, rules.limit) {
+      every origin in origins { origin == 0 }
+    }
 
     spec now = Filled { at, done, nodes }
     proof refill_skips_item(task, now)
@@ -87,11 +95,16 @@ fn refill<K: Ordered + Copy + Owned, V: Copy + Owned>(
     proof span_is_next(task, now, span)
     proof slices_weigh_less(trees, done, start, end)
     between = to_items(trees[done..start], previous, rules)
-    children = refill(trees[start..end], known.children, known.range, rules)
+    children = refill(trees[start..end], known.children, known.range, min_size, rules)
     spec refilled = children
-    is_kept = cuts.min_size(rules.limit) <= children.size <= rules.limit
+    is_kept = min_size <= children.size <= rules.limit
     placed = if is_kept { enclose(children, known.range, rules) } else { children }
     proof refill_takes_group(task, now, span, between, refilled, placed)
+
+    // A group also stays if its children have all merged into one, which then has its range.
+    has_stayed = is_kept or is_healthy_group(placed, known.range, min_size)
+    origins.grow_by(between.size, 0)
+    origins.grow_by(placed.size, if has_stayed { 0 } else { height(previous[at..at + 1]) })
     nodes.append(between)
     nodes.append(placed)
     done = end
@@ -100,9 +113,24 @@ fn refill<K: Ordered + Copy + Owned, V: Copy + Owned>(
   spec last = Filled { at: previous.size, done, nodes }
   rest = to_items(trees[done..], previous, rules)
   proof refill_ends(task, last, rest)
+  origins.grow_by(rest.size, 0)
   nodes.append(rest)
   proof ties_carry_over(trees, rules.limit)
-  settle(nodes, height(previous), bounds, rules)
+  level = height(previous)
+  settled = settle(nodes, origins, level, bounds, rules)
+
+  // Depth counts only in a row that has to change anyway. Putting its shallow neighbors under one
+  // group adds no level, and may make room.
+  if fewest <= settled.size <= rules.limit {
+    settled
+  } else {
+    even_out(settled, level, bounds, rules)
+  }
+}
+
+fn is_healthy_group<K: Ordered, V>(nodes: [Node<K, V>], range: Range<K>, min_size: Int) -> Bool {
+  [:group(only)] = nodes else return false
+  only.range == range and only.children.size >= min_size
 }
 
 fn count_below<K: Ordered, V>(trees: [Tree<K, V>], key: K) -> Int {
@@ -151,9 +179,83 @@ fn to_items<K: Ordered + Copy + Owned, V: Copy + Owned>(
   nodes
 }
 
-// Makes a row of groups that are `level` high. The healthy ones of that height stay as they are,
-// and each stretch between them is grouped afresh.
+// Mends a row whose groups are up to `level` high. A node's origin is the height of the group that
+// it was let out of, or 0 if it's one of the row's own. The row's own healthy groups stay as they
+// are, however deep. Each stretch between them is grouped afresh, as high as its highest origin, or
+// else as high as the row.
 fn settle<K: Ordered + Copy + Owned, V: Copy + Owned>(
+  take nodes: List<Node<K, V>>,
+  origins: [Int],
+  level: Int,
+  bounds: Range<K>,
+  rules: Rules<K>,
+) -> List<Node<K, V>> {
+  spec is_whole = are_healthy(old nodes, rules.limit) and every origin in origins { origin == 0 }
+
+  proved require all_follow(nodes, rules), level >= 0
+  proved require origins.size == nodes.size and every origin in origins { 0 <= origin <= level }
+  proved require is_row(nodes, bounds), can_pack(nodes, rules.limit)
+  claim all_follow(result, rules)
+  claim preserves(old nodes, result, rules.limit)
+  claim is_row(result, bounds)
+  claim if level == 0 or is_whole { identical(result, old nodes) }
+  claim if are_level(old nodes, origins, level) { levels(result) <= level }
+  claim terminates
+  decreases (level, 1)
+
+  if level == 0 { return nodes }
+  var settled = List<Node<K, V>>(), loose = List<Node<K, V>>(), start = copy bounds.start
+  var highest = 0
+  spec row = Row { nodes, bounds, limit: rules.limit }
+  for at, node in take nodes {
+    // The nodes that have been passed are now the settled ones, and then the loose ones.
+    invariant is_partway(row, Progress { at, done: settled, start, open: loose })
+    invariant all_follow(settled, rules) and all_follow(loose, rules)
+    invariant 0 <= highest <= level
+    invariant if are_level(old nodes, origins, level) {
+      (highest == 0 or highest == level)
+        and are_below(settled, level + 1)
+        and are_below(loose, level)
+    }
+
+    invariant if is_whole { loose.is_empty() and identical(settled, (old nodes)[..at]) }
+
+    spec now = Progress { at, done: settled, start, open: loose }
+    proof row_goes_on(row, now)
+    highest = max(highest, origins[at])
+    match take node {
+      :group(inserted) => if origins[at] > 0 {
+        loose.push(:group(inserted))
+      } else if inserted.children.size < cuts.min_size(rules.limit) {
+        loose.append(take inserted.children)
+      } else {
+        proof open_part_is_row(row, now)
+        stretch = Range { start, end: inserted.range.start }
+
+        // allow(deep-input): gather settles its nodes one level lower.
+        gathered =
+          gather(replace(edit loose, []), if highest > 0 { highest } else { level }, stretch, rules)
+        proof row_keeps_group(row, now, gathered)
+        settled.append(gathered)
+        start = inserted.range.end
+        highest = 0
+        settled.push(:group(inserted))
+      }
+      :item(item) => loose.push(:item(item))
+    }
+  }
+
+  spec last = Progress { at: row.nodes.size, done: settled, start, open: loose }
+  proof open_part_is_row(row, last)
+  stretch = Range { start, end: bounds.end }
+  gathered = gather(loose, if highest > 0 { highest } else { level }, stretch, rules)
+  proof row_ends(row, last, gathered)
+  settled.append(gathered)
+  settled
+}
+
+// Makes a row of groups that are `level` high, by grouping the lower nodes between them.
+fn even_out<K: Ordered + Copy + Owned, V: Copy + Owned>(
   take nodes: List<Node<K, V>>,
   level: Int,
   bounds: Range<K>,
@@ -164,54 +266,20 @@ fn settle<K: Ordered + Copy + Owned, V: Copy + Owned>(
   claim all_follow(result, rules)
   claim preserves(old nodes, result, rules.limit)
   claim is_row(result, bounds)
-  claim if level == 0 or is_settled(old nodes, level, rules.limit) { identical(result, old nodes) }
+  claim if level == 0 { identical(result, old nodes) }
   claim if levels(old nodes) <= level { levels(result) <= level }
   claim terminates
-  decreases (level, 1)
+  decreases (level, 2)
 
   if level == 0 { return nodes }
-  var settled = List<Node<K, V>>(), loose = List<Node<K, V>>(), start = copy bounds.start
-  spec row = Row { nodes, bounds, limit: rules.limit }
-  for at, node in take nodes {
-    // The nodes that have been passed are now the settled ones, and then the loose ones.
-    invariant is_partway(row, Progress { at, done: settled, start, open: loose })
-    invariant all_follow(settled, rules) and all_follow(loose, rules)
-    invariant if levels(old nodes) <= level {
-      are_below(settled, level + 1) and are_below(loose, level)
+  origins = nodes.map(
+    node => if node is :group(inserted) and height(inserted.children) < level - 1 {
+      level
+    } else {
+      0
     }
-
-    invariant if is_settled(old nodes, level, rules.limit) {
-      loose.is_empty() and identical(settled, (old nodes)[..at])
-    }
-
-    spec now = Progress { at, done: settled, start, open: loose }
-    proof row_goes_on(row, now)
-    match take node {
-      :group(inserted) => if height(inserted.children) < level - 1 {
-        loose.push(:group(inserted))
-      } else if inserted.children.size < cuts.min_size(rules.limit) {
-        loose.append(take inserted.children)
-      } else {
-        proof open_part_is_row(row, now)
-        stretch = Range { start, end: inserted.range.start }
-
-        // allow(deep-input): gather settles its nodes one level lower.
-        gathered = gather(replace(edit loose, []), level, stretch, rules)
-        proof row_keeps_group(row, now, gathered)
-        settled.append(gathered)
-        start = inserted.range.end
-        settled.push(:group(inserted))
-      }
-      :item(item) => loose.push(:item(item))
-    }
-  }
-
-  spec last = Progress { at: row.nodes.size, done: settled, start, open: loose }
-  proof open_part_is_row(row, last)
-  gathered = gather(loose, level, Range { start, end: bounds.end }, rules)
-  proof row_ends(row, last, gathered)
-  settled.append(gathered)
-  settled
+  )
+  settle(nodes, origins, level, bounds, rules)
 }
 
 // Groups the nodes of one stretch. They may come from several parents, and sparse groups that have
@@ -233,7 +301,7 @@ fn gather<K: Ordered + Copy + Owned, V: Copy + Owned>(
   decreases (level, 0)
 
   if loose.is_empty() { return loose }
-  nodes = settle(loose, level - 1, stretch, rules)
+  nodes = even_out(loose, level - 1, stretch, rules)
   if nodes.size > rules.limit {
     pack(nodes, stretch, rules)
   } else {

@@ -84,8 +84,8 @@ pub spec fn has_healthy<K: Ordered, V>(
 }
 
 // A group of items is judged by the trees that are now in its range. A group of groups is judged
-// only if its size can't have changed: its groups are all healthy, however deep each is, and no tree
-// has come between them.
+// only if its size can't have changed: its groups are all healthy, however deep each is, and no
+// tree has come between them.
 pub spec fn is_healthy<K: Ordered, V>(node: Node<K, V>, trees: [Tree<K, V>], limit: Int) -> Bool {
   :group(known) = node else return false
   inside = trees_in(trees, known.range)
@@ -98,10 +98,9 @@ pub spec fn is_steady<K: Ordered, V>(
   trees: [Tree<K, V>],
   limit: Int,
 ) -> Bool {
-  (every node in previous { is_healthy(node, trees, limit) })
-    and every tree in trees {
-      any node in previous { node is :group(known) and known.range.has(tree.key) }
-    }
+  (every node in previous { is_healthy(node, trees, limit) }) and every tree in trees {
+    any node in previous { node is :group(known) and known.range.has(tree.key) }
+  }
 }
 
 pub spec fn trees_in<K: Ordered, V>(trees: [Tree<K, V>], range: Range<K>) -> [Tree<K, V>] {

@@ -14,16 +14,14 @@ spec fn keeps_all_groups<K: Ordered, V>(
   }
 }
 
-// A row that `settle` leaves as it is.
-spec fn is_settled<K, V>(nodes: [Node<K, V>], level: Int, limit: Int) -> Bool {
+// Every node is a group that isn't too sparse.
+spec fn are_healthy<K, V>(nodes: [Node<K, V>], limit: Int) -> Bool {
   every node in nodes {
-    levels_of(node) == level
-      and node is :group(inserted)
-      and not is_sparse(inserted.children.size, limit)
+    node is :group(inserted) and not is_sparse(inserted.children.size, limit)
   }
 }
 
-// The refilled row has the size that `is_healthy` goes by, and is as deep as it was.
+// The refilled row has the size that `is_healthy` goes by.
 spec fn has_due_size<K: Ordered, V>(
   trees: [Tree<K, V>],
   previous: [Node<K, V>],
@@ -31,8 +29,8 @@ spec fn has_due_size<K: Ordered, V>(
   limit: Int,
 ) -> Bool {
   (if levels(previous) == 0 { nodes.size == trees.size and levels(nodes) == 0 })
-    and if is_steady(previous, trees, limit) {
-      nodes.size == previous.size and is_settled(nodes, levels(previous), limit)
+    and if is_steady(previous, trees, limit) and is_healthy_size(previous.size, limit) {
+      nodes.size == previous.size
     }
 }
 
@@ -76,7 +74,7 @@ spec fn is_refilled<K: Ordered, V>(task: Refill<K, V>, now: Filled<K, V>) -> Boo
     and keeps_folders(task.trees[..now.done], task.previous, members(now.nodes), task.limit)
     and (if levels(task.previous) == 0 { now.nodes.is_empty() and now.done == 0 })
     and if is_steady(task.previous, task.trees, task.limit) {
-      now.nodes.size == now.at and is_settled(now.nodes, levels(task.previous), task.limit)
+      now.nodes.size == now.at and are_healthy(now.nodes, task.limit)
     }
 }
 
@@ -230,9 +228,7 @@ proof fn healthy_is_placed<K: Ordered, V>(
     has_due_size(inside, known.children, children, limit)
 
   claim keeps_all_groups(trees, [node], placed, limit)
-  claim if is_healthy(node, trees, limit) {
-    placed.size == 1 and is_settled(placed, levels_of(node), limit)
-  }
+  claim if is_healthy(node, trees, limit) { is_healthy_size(children.size, limit) }
 }
 
 proof fn refill_takes_group<K: Ordered, V>(
@@ -261,6 +257,9 @@ proof fn refill_takes_group<K: Ordered, V>(
   require is_placed(children, span.known.range, placed, task.limit)
 
   claim is_refilled(task, Filled { at: now.at + 1, done: span.end, nodes })
+  claim if is_steady(task.previous, task.trees, task.limit) {
+    is_healthy_size(children.size, task.limit)
+  }
 
   prove identical(without_groups(nodes), shapes_of(task.trees[..span.end]))
 
@@ -304,6 +303,7 @@ proof fn refill_ends<K: Ordered, V>(task: Refill<K, V>, now: Filled<K, V>, rest:
   claim is_row(nodes, task.bounds), identical(without_groups(nodes), shapes_of(task.trees))
   claim keeps_all_groups(task.trees, task.previous, nodes, task.limit)
   claim has_due_size(task.trees, task.previous, nodes, task.limit)
+  claim if is_steady(task.previous, task.trees, task.limit) { are_healthy(nodes, task.limit) }
 
   items_follow(task, now, task.trees.size, rest)
   if now.done < task.trees.size {
