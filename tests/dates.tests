@@ -26,6 +26,8 @@ test label {
   "2026-03-03", "2026-03-03 G"     => "3 Mar 2026: Up to F"
   "2026-03-03", "2026-03-03 Ασ"    => "3 Mar 2026: Before Ασ"
   "2026-03-03 10", "2026-03-03 14" => "3 Mar 2026: 10 to 13"
+  "2026-03-03 Up", "2026-03-03 Us" => "3 Mar 2026: “Up” to Ur"
+  "2026-03-03 Up", ""              => "3 Mar 2026 (“Up”) onward"
   "2026-03-03 G", "2026-03-04"     => "3 Mar 2026: G onward"
   "2026-03-03 G", "2026-03-06"     => "3 Mar 2026 (G) to 5 Mar 2026"
   "2026-03-01", "2026-03-06 G"     => "1 Mar 2026 to before 6 Mar 2026 (G)"

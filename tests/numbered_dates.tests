@@ -37,6 +37,11 @@ test label {
   march(3, ""), march(3, "Ασ")            => "3 Mar 2026: Before Ασ"
 }
 
+test "a day's name that has one of a label's own words is quoted" {
+  expect label(march(3, "Up"), march(3, "Us")) == "3 Mar 2026: “Up” to Ur"
+  expect style().label(Range { start: march(3, "Up") }) == "3 Mar 2026 (“Up”) onward"
+}
+
 fn rate_at(zeros: Int) -> Int {
   style().rate(march(3, "9".repeat(zeros)), march(3, "1" + "0".repeat(zeros)))
 }
