@@ -1,11 +1,11 @@
 // Reads labels as a person would, and compares that with their ranges.
 import random
-import rangegroups { Node, Range, group, regroup }
+import rangegroups { Node, Range, Style, group, regroup }
 import time { Date }
 import unicode
 import rangegroups/dates { Dated }
 import rangegroups/names
-import rangegroups/numbered
+import rangegroups/numbered { Numbered }
 import rangegroups/numbered_dates { NumberedDated }
 import ./helpers { SmallLimit, expect_rules, groupable, is_in, leaves }
 import ./pieces { pieces_of, text_of }
@@ -15,12 +15,23 @@ const blanks = " \t\u{a0}\u{200d}"
 
 // The name that a person takes part of a label for. They miss blanks at its ends, but see marks.
 fn as_seen(part: Str) -> Text {
-  var name = unicode.trim_where(part, char => blanks.chars.has(char)).replace("␣", " ")
-  for char in blanks.chars {
+  inside = part.trim_prefix("“").trim_suffix("”")
+  var name = unicode.trim_where(inside, char => blanks.chars.has(char)).replace("␣", " ")
+  for char in "{blanks}“”".chars {
     name = name.replace("[U+{Int(char).hex(4).upper_ascii()}]", "{char}")
   }
 
   name
+}
+
+// A person takes all that's between quotes for one name. Marking its spaces has the readers below
+// do the same.
+fn join_quoted(label: Str) -> Text {
+  (front, rest) = label.cut_text("“")
+  expect not front.contains("”")
+  (name, back) = (rest else return label).cut_text("”")
+  after = back else panic("a quote isn't closed")
+  "{front}“{name.replace(" ", "␣")}”{join_quoted(after)}"
 }
 
 fn is_up_to(last: Str, key: Str) -> Bool { key <= last or key.starts_with(last) }
@@ -44,7 +55,9 @@ fn expect_true_labels<K: Ordered>(
 ) {
   for node in nodes {
     :group(inserted) = node else continue
-    expect keys.all(key => reads_as_having(inserted.label, key) == is_in(key, inserted.range))
+    expect keys.all(
+      key => reads_as_having(join_quoted(inserted.label), key) == is_in(key, inserted.range)
+    )
     expect_true_labels(inserted.children, keys, reads_as_having)
   }
 }
@@ -161,8 +174,11 @@ const digits = ascii_set("0123456789")
 
 // Gives every number the same width, so that the readers above take each one as a whole.
 fn padded(text: Str) -> Text {
-  mark = "[U+00A0]"  // This stands for a blank, and has no numbers.
-  if text.cut_text(mark) is (front, some(back)) { return padded(front) + mark + padded(back) }
+  // Each of these stands for one character, and has no numbers.
+  for mark in ["[U+00A0]", "[U+201C]", "[U+201D]"] {
+    if text.cut_text(mark) is (front, some(back)) { return padded(front) + mark + padded(back) }
+  }
+
   expect text_of(pieces_of(text)) == text  // It has no leading zeros of its own.
   pieces_of(text)
     .map(piece => if piece.char == '0' { piece.digits.pad_start(90, '0') } else { "{piece.char}" })
@@ -183,6 +199,14 @@ fn in_full(label: Str) -> Text {
   if is_short and not is_up_to(last, as_seen(start)) { "{start} to {stem}{last}" } else { label }
 }
 
+fn reads_as_having_numbered(label: Str, key: Numbered) -> Bool {
+  reads_as_having_name(in_full(padded(label)), padded("{key}"))
+}
+
+fn reads_as_having_both(label: Str, key: NumberedDated) -> Bool {
+  reads_as_having_date(in_full(padded(label)), Dated { date: key.date, name: padded("{key.name}") })
+}
+
 test "numbered names' labels are true of every name, as their items change" (
   seed: u64,
   limit: SmallLimit,
@@ -192,9 +216,7 @@ test "numbered names' labels are true of every name, as their items change" (
   keys = List.filled_by(60, _ => numbered.key(pieces.random_name(edit rng)))
   previous = group(leaves(groupable(keys[..30], limit)), limit, numbered.style())
   nodes = regroup(leaves(groupable(keys[10..45], limit)), previous, limit, numbered.style())
-  expect_true_labels(previous + nodes, keys, (label, key) => {
-    reads_as_having_name(in_full(padded(label)), padded("{key}"))
-  })
+  expect_true_labels(previous + nodes, keys, reads_as_having_numbered)
 }
 
 test "labels of dates with numbered names are true of every key, as their items change" (
@@ -212,10 +234,7 @@ test "labels of dates with numbered names are true of every key, as their items 
   style = numbered_dates.style()
   previous = group(leaves(groupable(keys[..30], limit)), limit, style)
   nodes = regroup(leaves(groupable(keys[10..45], limit)), previous, limit, style)
-  expect_true_labels(previous + nodes, keys, (label, key) => {
-    dated = Dated { date: key.date, name: padded("{key.name}") }
-    reads_as_having_date(in_full(padded(label)), dated)
-  })
+  expect_true_labels(previous + nodes, keys, reads_as_having_both)
 }
 
 test "a label for two numbers is true of every name, whatever comes before them" (seed: u64) {
@@ -231,4 +250,48 @@ test "a label for two numbers is true of every name, whatever comes before them"
       expect reads_as_having_name(label, padded("{key}")) == is_in(key, range)
     }
   }
+}
+
+// A label's own words, those that come just after them, and a few others.
+const vocabulary = "to tp Up Uq Before before beforf end ene of onward onware a 1 3 “ ”"
+
+fn wordy_name(edit rng: random.Rng) -> Text {
+  choices = vocabulary.words().list()
+  List.filled_by(1 + rng.below(3), _ => choices[rng.below(choices.size)]).join(" ")
+}
+
+// Tries each range between two of the keys, and those with an open end.
+fn expect_true_ranges<K: Ordered + Copy + Owned>(
+  keys: [K],
+  style: Style<K>,
+  reads_as_having: fn(Str, K) -> Bool,
+) {
+  ends = keys.map(key => some(key)) + [none]
+  for start in ends {
+    for end in ends {
+      if start == end or (start is some(low) and end is some(high) and high < low) { continue }
+      range = Range { start, end }
+      label = join_quoted(style.label(range))
+      expect keys.all(key => reads_as_having(label, key) == is_in(key, range))
+    }
+  }
+}
+
+test "in each style, a label is true of names that are made of its own words" (seed: u64) {
+  set_time_limit(120s)
+  var rng = random.new(seed)
+  front = wordy_name(edit rng)
+  files = List.filled_by(6, at => (if at < 3 { "{front} " } else { "" }) + wordy_name(edit rng))
+  days = files.map(_ => Date.from_day_number(20_450 + rng.below(2)))
+
+  expect_true_ranges(files, names.style(), reads_as_having_name)
+  expect_true_ranges(
+    files.map(name => numbered.key(name)),
+    numbered.style(),
+    reads_as_having_numbered,
+  )
+  dated = List.filled_by(files.size, at => Dated { date: days[at], name: files[at] })
+  expect_true_ranges(dated, dates.style(), reads_as_having_date)
+  both = dated.map(key => NumberedDated { date: key.date, name: numbered.key(key.name) })
+  expect_true_ranges(both, numbered_dates.style(), reads_as_having_both)
 }
