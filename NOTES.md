@@ -6,9 +6,8 @@
   ranges that run up to the names "9" and "199", so rule 4 keeps both long. A label is shortened only
   if the bare number, taken as a name, would end the range before it starts. That's always so for
   names that start with a letter, and for "2026-3 to 9", but not for "3.1 to 3.3".
-- **Should a label mark a name that has " to " in it?** It doesn't. So a group with just the names
-  that start with "Pages 1 to 5" has the same label as the range from "Pages 1" to "Pages 5". Quotes
-  around such a name would tell them apart, but would change labels that are to read as before.
+- **Should a word that only looks like one of a label's own be quoted?** It isn't. That's "to" with
+  a soft hyphen inside it, which counts as two words, or with a Cyrillic о.
 
 ## Decided by the owner
 - **May a group that's too sparse be merged into a healthy neighbor?** That would change the
@@ -31,6 +30,7 @@
 - **May a label end in a letter that's filed as another, such as ς or й?** No, in all four styles. It
   says "before" and gives the range's end, as in "Before Ασ" and "Ма to before Мк". Keys that a caller
   made in small letters keep labels such as "a to l".
+- **Should a label mark a name that has " to " in it?** Yes, with quotes, and so for its other words.
 
 ## What must always hold
 1. I never see more children under one node than my limit.
@@ -49,6 +49,7 @@
 8. No name makes a numbered style stop my program.
 9. A grouping that I stored in another style is refused, or else yields true labels. It never stops
    my program.
+10. I can always tell a name in a label from the label's own words.
 
 ## Other rules
 - Neighbors that are all too full or too sparse are cut afresh as one stretch, so a boundary between
@@ -68,5 +69,8 @@
   of a first letter are squeezed together, and breaks at very round numbers can tie.
 - A letter that differs only in case from its key's counts as filed as another if the range's end is
   just as `names.key` would make it. That affects a few rare letters: "Before ɰ", and not "Up to ɯ".
+- The blanks that part a name's words are those that a label would mark, so they include no-break
+  spaces and characters of no width.
+- A group that's called "All" has the names that start with that, since no group has every key.
 - A numbered key is stored as `{"numbered":"Invoice 42.pdf"}`, so loading refuses the older styles'
   keys, and they refuse these.

@@ -60,7 +60,9 @@ comes before 10. Choose a plain one if their digits are only a code, such as a h
   that ignores case and accents. Keys compare by code point, so 10 comes before 2. A label
   marks a blank that a reader would miss, as in "Before Ann␣", with `[U+00A0]` or the like for
   others. It says "before" where it would end in a letter that's filed as another, such as й, as in
-  "Ма to before Мк". The other three styles do the same.
+  "Ма to before Мк". A name is in quotes if one of its words is to, up, before, end or onward, in
+  any case, as in `“Up” to Ur`. A name's own “ and ” are shown as `[U+201C]` and `[U+201D]`. The
+  other three styles do the same.
 - `dates.style()`, in rangegroups/dates, is for `Dated { date, name }` keys. It breaks between years,
   months or days, and uses the name to split a crowded day.
 - `numbered.style()` and `numbered_dates.style()` are those two for numbered names, as below.
@@ -178,7 +180,7 @@ In the numbered styles:
   aren't always the best: with a few more natural breaks than the limit, many can go unused.
 - That the four styles' labels read as having just the keys of their ranges, that their boundaries
   are round, how they rate breaks, and `names.key`.
-- Which labels are shortened, and which say "before".
+- Which labels are shortened, which say "before", and which names are quoted.
 - The rest of the order of numbered keys, against a plain model, that names with no digits get the
   plain styles' groups, and that a grouping stored in another style doesn't load.
 - The place that a refusal names, that a NaN is refused in any part of a key or a range, and JSON.

@@ -9,6 +9,9 @@ import ./rangegroups { Range, Style }
 // A label that's one character shorter is worth this many points.
 internal const points_per_char = 50
 
+// The words that labels put around names. They have "of" only after "end".
+const label_words: List<Text> = ["to", "up", "before", "end", "onward"]
+
 // Breaks where names differ soonest. It works for any texts that are sorted by `<`.
 pub fn style() -> Style<Text> { Style { rate, boundary, label } }
 
@@ -61,7 +64,8 @@ fn label(range: Range<Text>) -> Text { label_with(range, last_prefix, (_, last) 
 
 // A label's last part stands for all the keys that start with it, so "Ma to Me" has "Mexico".
 // `last_before` gives that part for a range's end, if there's one that a reader would understand.
-// `shorten` takes both parts of "this to that", and gives what to write for the second.
+// `shorten` takes both parts of "this to that", if neither is quoted, and gives what to write for
+// the second.
 internal fn label_with(
   range: Range<Text>,
   last_before: pure fn(Str) -> Text?,
@@ -78,18 +82,21 @@ internal fn label_with(
     (some(start), some(last)) if start == last => visible(last)
     (some(start), some(last)) if start.starts_with(last) =>
       "{visible(start)} to end of {visible(last)}"
+    (some(start), some(last)) if needs_quotes(start) or needs_quotes(last) =>
+      "{visible(start)} to {visible(last)}"
     (some(start), some(last)) => "{visible(start)} to {visible(shorten(start, last))}"
   }
 }
 
-// Marks a blank at either end of a name, where a reader would miss it. Otherwise "Ann" would be in
-// a group that seems to be called "Before Ann".
+// Writes a name as a label shows it. It marks a blank at either end, where a reader would miss it.
+// Otherwise "Ann" would be in a group that seems to be called "Before Ann". It marks the name's own
+// quotes too, so that those in a label are always the label's.
 internal fn visible(name: Str) -> Text {
   chars = name.char_list()
   var text = ""
   for at, char in chars {
     is_at_end = at == 0 or at == chars.size - 1
-    if not (is_at_end and is_blank(char)) {
+    if not (char is '“' | '”' or (is_at_end and is_blank(char))) {
       text.push_char(char)
     } else if char == ' ' {
       text.add("␣")
@@ -98,7 +105,13 @@ internal fn visible(name: Str) -> Text {
     }
   }
 
-  text
+  if needs_quotes(name) { "“{text}”" } else { text }
+}
+
+// Whether one of a name's words could be taken for the label's own.
+fn needs_quotes(name: Str) -> Bool {
+  unicode.split_where(name, is_blank)
+    .any(word => label_words.any(own => word.equals_no_case_ascii(own)))
 }
 
 fn is_blank(char: Char) -> Bool {
