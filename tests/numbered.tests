@@ -3,7 +3,7 @@ import random
 import rangegroups { Range, group }
 import rangegroups/names
 import rangegroups/numbered { Numbered, key }
-import ./helpers { SmallLimit, groupable, leaves, outline }
+import ./helpers { SmallLimit, groupable, labels, leaves, outline }
 import ./pieces { pieces_of, random_name, text_of }
 
 test "numbers compare by value, and against a character as 0 does" {
@@ -149,8 +149,17 @@ test "other labels give both names in full" {
 test "a label isn't shortened if its number could be read as a name" {
   expect label("1.5", "10") == "1.5 to 9" and label("1.5", "1.10") == "1.5 to 1.9"
   expect label("#100", "200") == "#100 to 199" and label("#100", "#200") == "#100 to #199"
-  expect label("3.1", "3.4") == "3.1 to 3.3" and label("3.1", "3.3") == "3.1 to 2"
-  expect label("2026-3", "2026-10") == "2026-3 to 9" and label("31.1", "31.4") == "31.1 to 3"
+  expect label("3.1", "3.4") == "3.1 to 3.3"
+}
+
+test "a label isn't shortened if its names start with a digit" {
+  expect label("14:05", "14:10") == "14:5 to 14:9" and label("V2.5", "V2.10") == "V2.5 to 9"
+  expect label("3.1", "3.3") == "3.1 to 3.2" and label("31.1", "31.4") == "31.1 to 31.3"
+  expect label("2026-3", "2026-10") == "2026-3 to 2026-9"
+
+  versions = List.filled_by(30, at => key("4.{at / 3}.{at % 3}"))
+  expect labels(group(leaves(versions), 10, numbered.style()))
+    == ["Up to 4.1", "4.2 to 4.3", "4.4 to 4.5", "4.6 to 4.7", "4.8 onward"]
 }
 
 test "no two ranges of short names have the same label" {
@@ -159,14 +168,14 @@ test "no two ranges of short names have the same label" {
     for ending in ["", "0", "1", "2", "3", "4", "10", "11", "3b"] { keys.push(key(stem + ending)) }
   }
 
-  var labels = List<Text>()
+  var written = List<Text>()
   for start in keys {
     for end in keys {
-      if start < end { labels.push(numbered.style().label(Range { start, end })) }
+      if start < end { written.push(numbered.style().label(Range { start, end })) }
     }
   }
 
-  expect Set.of(labels).size == labels.size
+  expect Set.of(written).size == written.size
 }
 
 test "a range has whole numbers, and not those that start with the same digits" {

@@ -29,6 +29,7 @@ test label {
   march(3, "IMG_20"), march(3, "IMG_100") => "3 Mar 2026: Img_20 to 99"
   march(3, "IMG_20"), march(4, "IMG_100") => "3 Mar 2026 (Img_20) to before 4 Mar 2026 (Img_100)"
   march(3, "1.5"), march(3, "1.10")       => "3 Mar 2026: 1.5 to 1.9"
+  march(3, "14:05"), march(3, "14:10")    => "3 Mar 2026: 14:5 to 14:9"
   march(3, ""), march(6, "")              => "3 Mar 2026 to 5 Mar 2026"
   march(3, ""), march(3, "0")             => "3 Mar 2026: Before 0"
   march(3, "020"), march(4, "")           => "3 Mar 2026: 20 onward"
