@@ -186,7 +186,8 @@ fn padded(text: Str) -> Text {
 }
 
 // Writes out "Scan 10 to 19", as a person would who sees that no name is from "Scan 10" up to "19".
-// Wherever the label makes sense as it stands, they take it so. Its numbers have been padded.
+// Wherever the label makes sense as it stands, they take it so, and so they do if both parts start
+// with a number, even if it then runs backward. Its numbers have been padded.
 fn in_full(label: Str) -> Text {
   if label.cut_text(": ") is (day, some(part)) and day.words().any(word => months.has(word)) {
     return "{day}: {in_full(part)}"
@@ -195,7 +196,7 @@ fn in_full(label: Str) -> Text {
   (start, rest) = label.cut_text(" to ")
   last = rest else return label
   stem = start.trim_end_chars(digits)
-  is_short = stem != start and last.trim_end_chars(digits).is_empty()
+  is_short = stem != start and not digits.has(start[0]) and last.trim_end_chars(digits).is_empty()
   if is_short and not is_up_to(last, as_seen(start)) { "{start} to {stem}{last}" } else { label }
 }
 
