@@ -1,11 +1,6 @@
 # Notes
 
 ## Open questions about the spec
-- **Should a label be shortened where it then reads as another range?** "1.5 to 1.9" would become
-  "1.5 to 9", and "#100 to #199" would become "#100 to 199". Those are already the labels of the
-  ranges that run up to the names "9" and "199", so rule 4 keeps both long. A label is shortened only
-  if the bare number, taken as a name, would end the range before it starts. That's always so for
-  names that start with a letter, and for "2026-3 to 9", but not for "3.1 to 3.3".
 - **Should a word that only looks like one of a label's own be quoted?** It isn't. That's "to" with
   a soft hyphen inside it, which counts as two words, or with a Cyrillic о.
 
@@ -30,6 +25,8 @@
 - **May a label end in a letter that's filed as another, such as ς or й?** No, in all four styles. It
   says "before" and gives the range's end, as in "Before Ασ" and "Ма to before Мк". Keys that a caller
   made in small letters keep labels such as "a to l".
+- **Should a label be shortened where it then reads as another range?** No. It stays whole if its
+  names start with one of the digits 0 to 9, or with a character that's filed before those, such as #.
 - **Should a label mark a name that has " to " in it?** Yes, with quotes, and so for its other words.
 
 ## What must always hold

@@ -101,8 +101,8 @@ It prints `Up to Scan 99`, `Scan 100 to 999` and `Scan 1000 onward`.
   with its pieces. "Scan 100 to 999" has "Scan 999b.png", and not "Scan 15" or "Scan 9990".
 - **Short labels.** Where both parts of "this to that" differ only in the number that they end in,
   the second is just that number, as in "Box 3 page 20 to 39" and "3 Mar 2026: Img_20 to 99". It
-  stays in full if the number could be read as a name, which takes names that start with a digit or
-  a sign such as #. So "1.5 to 1.9" isn't shortened, since "1.5 to 9" runs up to the name "9".
+  stays in full if the names are quoted, or start with a digit or a sign such as #, where the number
+  could be read as a name. So "4.2 to 4.3" and "#100 to #199" aren't shortened.
 - **Switching styles.** A grouping that was stored in a plain style doesn't load as a numbered one,
   or the other way round. Catch the `json.Error`, and call `group` to start afresh.
 

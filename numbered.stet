@@ -186,9 +186,10 @@ fn shorten(start: Str, last: Str) -> Text {
   (stem, number) = cut_last_number(last)
   if start_number.is_empty() or number.is_empty() or start_stem != stem { return last }
 
-  // A number is a name too, so "1.5 to 9" or "3.1 to 3" would read as a wider range.
-  (first, alone) = (from_text(start), from_text(number))
-  if first < alone or first.code.starts_with(alone.code) { last } else { number }
+  // A number is a name too. After a name that starts with a digit, or with a sign that's filed
+  // before the digits, it would be read as one: "#100 to 199" is a wider range, and "4.2 to 3" runs
+  // backward.
+  if start[0] <= '9' { last } else { number }
 }
 
 // The pieces that come just before `end`, as "V1.9" does before "V1.10".
