@@ -2,6 +2,18 @@
 //
 // This module sees each of them only as the sorted list of its children's keys.
 
+// These two have the same keys, and no other sibling has or had those, so they're the same one.
+pub spec fn are_same<K: Ordered>(now: [List<K>], at: Int, before: [List<K>], was: Int) -> Bool {
+  0 <= at < now.size
+    and 0 <= was < before.size
+    and is_only(now, at, before[was])
+    and is_only(before, was, now[at])
+}
+
+spec fn is_only<K: Ordered>(lists: [List<K>], at: Int, keys: [K]) -> Bool {
+  0 <= at < lists.size and every i, other in lists { identical(other, keys) == (i == at) }
+}
+
 // For each sibling, the position in `before` of the one that it was. If none is much like it,
 // that's its own position, which may be past the end.
 pub fn pair_up<K: Ordered + Copy + Owned>(
@@ -10,6 +22,13 @@ pub fn pair_up<K: Ordered + Copy + Owned>(
 ) -> List<Int> {
   claim result.size == (old now).size
   claim every at, was in result { was == at or 0 <= was < (old before).size }
+
+  // A sibling is always taken for the one that it's the same as, and no other sibling is.
+  claim every at in 0..result.size, was in 0..(old before).size {
+    if are_same(old now, at, old before, was) {
+      every other, found in result { (found == was) == (other == at) }
+    }
+  }
 
   // While their number is the same, one with the keys that its position had stays there.
   claim every at, keys in old now {

@@ -33,20 +33,48 @@ pub spec fn folders_are_stable<K: Ordered, V>(
   }
 }
 
-// The previous item that the tree at `at` was, where there's nothing to guess. Either only one item
-// had its key, and the tree is the first that has it now. Or as many have that key as before, and
-// the one that had the tree's position among them had the same children's keys.
+// The previous item that the tree at `at` was, where there's nothing to guess.
 pub spec fn predecessor<K: Ordered, V>(
   trees: [Tree<K, V>],
   at: Int,
   known: [Item<K, V>],
 ) -> Item<K, V>? {
-  tree = try trees.get(at)
-  items = with_key(known, tree.key)
-  earlier = try items.get(count_of_key(trees[..at], tree.key))
-  is_unchanged = items.size == count_of_key(trees, tree.key)
-    and identical(tree.children.map(child => child.key), member_keys(earlier.children))
-  if items.size == 1 or is_unchanged { earlier } else { none }
+  key = (try trees.get(at)).key
+  items = with_key(known, key)
+  items.get(try sure_position(namesakes_of(trees, key), count_of_key(trees[..at], key), items))
+}
+
+// Which of the previous items a tree was, where they and the trees of `run` all share one key. If
+// it's the same folder as none of them, it's the one in its place in two cases. Either they're as
+// many as before, and that one had its children's keys. Or there was only one, and it's no other's.
+pub spec fn sure_position<K: Ordered, V>(run: [Tree<K, V>], at: Int, items: [Item<K, V>]) -> Int? {
+  opaque
+  same = range_list(0, items.size).first_where(was => is_same_folder(run, at, items, was))
+  if same is some(was) { return was }
+  is_unchanged = has_keys_of(try run.get(at), try items.get(at)) and run.size == items.size
+  is_taken = any other in 0..run.size { is_same_folder(run, other, items, at) }
+  if is_unchanged or (items.size == 1 and not is_taken) { at } else { none }
+}
+
+// The tree and the item have the same children's keys, and no other tree or item has those.
+pub spec fn is_same_folder<K: Ordered, V>(
+  run: [Tree<K, V>],
+  at: Int,
+  items: [Item<K, V>],
+  was: Int,
+) -> Bool {
+  0 <= at < run.size
+    and 0 <= was < items.size
+    and (every i, tree in run { has_keys_of(tree, items[was]) == (i == at) })
+    and every i, item in items { has_keys_of(run[at], item) == (i == was) }
+}
+
+pub spec fn has_keys_of<K, V>(tree: Tree<K, V>, item: Item<K, V>) -> Bool {
+  identical(tree.children.map(child => child.key), member_keys(item.children))
+}
+
+pub spec fn namesakes_of<K: Ordered, V>(trees: [Tree<K, V>], key: K) -> [Tree<K, V>] {
+  trees.filter(tree => tree.key == key)
 }
 
 pub spec fn count_of_key<K: Ordered, V>(trees: [Tree<K, V>], key: K) -> Int {
