@@ -14,9 +14,10 @@
 - **May siblings have equal keys?** Yes. They stay together, since a key leads to one group only. If
   there are more of them than the limit, no grouping can keep both rules, and the call fails.
 - **Among siblings with equal keys, which folder is which?** The spec gives an item no identity but
-  its key. So a folder is taken for the previous one whose children's keys are most like its own. It
-  can be mistaken, and lose its groups, if it moves among them while most of its children change, or
-  if they have much the same children. To be sure, callers would have to give each item an id.
+  its key. If just one earlier folder and just one present folder have exactly the same children's
+  keys, they're the same folder. It keeps its groups wherever it's listed, and no other gets them.
+  Any other folder is a guess: it's taken for the earlier one whose children's keys are most like its
+  own, and may lose its groups or get another's. To be sure, callers would have to give each an id.
 - **Should a stretch of poor breaks be cut as seldom as possible?** It is. With a limit of 50, 5,000
   names like "Img_00001" get full groups, which split at their next item, while 2,000 varied names
   beside them get about 25 each. Pricing cuts for each stretch would give more even sizes.
@@ -57,9 +58,11 @@
 - A group that keeps its range can still move up or down a level. If its parent is too full or too
   sparse, shallow neighbors are put under one new group, where others beside them are deeper.
 - A new grouping leaves room to grow, so it can have a level more than the tightest packing would.
-- Among siblings with one key, a folder that's much like the one that had its position starts from
-  that one, unless their number has changed and another is a closer match, with over half of the two
-  folders' keys in common. A folder that's like none of them goes by position too.
+- Two folders have exactly the same children's keys only if each key comes as often in both.
+- Where it's a guess, a folder that's much like the one that had its position starts from that one,
+  unless their number has changed and another is a closer match, with over half of the two folders'
+  keys in common. A folder that's like none of them goes by position too, or starts afresh if the
+  one that had its position is surely another's.
 - In the numbered styles, a break that's one piece earlier is worth 50 points, and each trailing
   zero of its boundary's number is worth 25. The number 0 counts as having none.
 - Any break between days is more natural than any within a day. So within a day, ratings above that

@@ -109,7 +109,10 @@ It prints `Up to Scan 99`, `Scan 100 to 999` and `Scan 1000 onward`.
 ## What regroup changes
 A label names a group's range of keys and not its first and last items, so it stays true as they
 change. An item's groups follow its key, so a renamed folder starts afresh. Siblings that share a key
-are told apart by their children's keys, which can mistake one for another. Unique keys avoid that.
+are told apart by their children's keys. If just one earlier folder and just one present folder have
+exactly the same ones, they're the same folder: it keeps its groups wherever it's listed, and no other
+gets them. Every other pairing is a guess, which can lose a folder's groups or give it another's.
+Unique keys avoid that.
 
 | A group with | What happens to it |
 |-|-|
@@ -148,8 +151,8 @@ Whenever `group` or `regroup` returns:
     below it are covered and healthy, however deep each is, with no item between them.
   - **Which folders.** The top level. If the previous grouping is an earlier result, also each folder
     inside a covered one, if no sibling shares or shared its key. One that shares its key is covered
-    only if as many share it as before, it has the same place among them, and its children's keys
-    haven't changed.
+    if its children's keys haven't changed, and either no other of them has or had just those, or as
+    many share the key as before and it has the same place among them.
 
 How a call of `group` or `regroup` ends:
 - It fails only for unsorted siblings, too many equal keys or damaged previous ranges, and always
@@ -172,8 +175,10 @@ In the numbered styles:
 - That a healthy group of groups stays while those inside it split, merge or have items between
   them, that sparse neighbors merge, and that regrouping an unchanged tree changes nothing. Random
   histories try those with nested folders, changing limits and three styles.
-- That a folder which shares its key keeps its groups when those siblings or its children change.
-  It doesn't always, as REVIEWS.md shows.
+- That no other folder gets the groups of one that's surely the same as before. The pairing is proved
+  to give it to no other, and that each starts only from its pair is tested.
+- That a folder which shares its key keeps its groups when its children change. That's a guess, and
+  isn't always right.
 - That `group` puts no groups in a folder which fits. `regroup` can, even in a new folder, if it
   shares its key with one that had groups.
 - That a grouping has few levels, and that its cuts balance natural breaks against even sizes. They

@@ -14,14 +14,12 @@ spec fn is_only<K: Ordered>(lists: [List<K>], at: Int, keys: [K]) -> Bool {
   0 <= at < lists.size and every i, other in lists { identical(other, keys) == (i == at) }
 }
 
-// For each sibling, the position in `before` of the one that it was. If none is much like it,
-// that's its own position, which may be past the end.
+// For each sibling, the position in `before` of the one that it was, or past the end if none.
 pub fn pair_up<K: Ordered + Copy + Owned>(
   take now: List<List<K>>,
   take before: List<List<K>>,
 ) -> List<Int> {
   claim result.size == (old now).size
-  claim every at, was in result { was == at or 0 <= was < (old before).size }
 
   // A sibling is always taken for the one that it's the same as, and no other sibling is.
   claim every at in 0..result.size, was in 0..(old before).size {
@@ -29,6 +27,94 @@ pub fn pair_up<K: Ordered + Copy + Owned>(
       every other, found in result { (found == was) == (other == at) }
     }
   }
+
+  // While their number is the same, one with the keys that its position had stays there.
+  claim every at, keys in old now {
+    if (old now).size == (old before).size
+        and keys.is_sorted()
+        and identical(keys, (old before)[at]) {
+      keys.is_empty() or result[at] == at
+    }
+  }
+
+  // If there was only one, it's the first, unless it's the same as another.
+  claim if (old before).size == 1 and result.size > 0 {
+    result[0] == 0 or any other in 0..result.size { are_same(old now, other, old before, 0) }
+  }
+
+  (sources, heirs) = (only_matches(now, before), only_matches(before, now))
+  is_taken = heirs.map(heir => heir is some(at) and sources[at] is not none)
+  prove every was, taken in is_taken {
+    taken == (heirs[was] is some(at) and are_same(old now, at, old before, was))
+  }
+
+  // The rest are guessed, and none of them should seem like one that's taken.
+  for was, edit keys in before {
+    if is_taken[was] { keys.clear() }
+  }
+
+  guesses = guess(now, before)
+  List.filled_by(guesses.size, at => if sources[at] is some(was) and is_taken[was] {
+    was
+  } else if is_taken.get(guesses[at]) == true {
+    is_taken.size
+  } else {
+    guesses[at]
+  })
+}
+
+// For each list, the position of the one among `others` that has just the same keys, if only one
+// has.
+fn only_matches<K: Ordered>(lists: [List<K>], others: [List<K>]) -> List<Int?> {
+  claim result.size == lists.size
+  claim every at, found in result {
+    if found is some(only) { is_only(others, only, lists[at]) }
+  }
+
+  claim every at, found in result, only in 0..others.size {
+    if is_only(others, only, lists[at]) { found == only }
+  }
+
+  var order = List.filled_by(others.size, at => at)
+
+  // With `get`, the proofs needn't assume that the sort passes only these positions.
+  order.sort_with((a, b) => others.get(a) is some(x) and others.get(b) is some(y) and x < y)
+  lists.map(keys => only_match(keys, others, order))
+}
+
+// `order` has the positions of `others`, sorted by their keys.
+fn only_match<K: Ordered>(keys: [K], others: [List<K>], order: [Int]) -> Int? {
+  proved require every at in order { 0 <= at < others.size }
+  proved require every at in 0..others.size { order.has(at) }
+  proved require every i in 0..order.size, j in i + 1..order.size {
+    order[i] != order[j] and others[order[i]] <= others[order[j]]
+  }
+
+  claim if result is some(only) { is_only(others, only, keys) }
+  claim every only in 0..others.size {
+    if is_only(others, only, keys) { result == only }
+  }
+
+  first = order.partition_point(at => others[at] < keys)
+  end = order.partition_point(at => others[at] <= keys)
+  prove every i, at in order { identical(others[at], keys) == (first <= i < end) }
+  prove if end > first + 1 {
+    order[first] != order[first + 1]
+      and identical(others[order[first]], keys)
+      and identical(others[order[first + 1]], keys)
+  }
+
+  if end == first + 1 { order[first] } else { none }
+}
+
+// For each sibling, the position in `before` of the one that's most like it. If none is much like
+// it, that's its own position, which may be past the end.
+fn guess<K: Ordered + Copy + Owned>(
+  take now: List<List<K>>,
+  take before: List<List<K>>,
+) -> List<Int> {
+  claim result.size == (old now).size
+  claim every at, was in result { was == at or 0 <= was < (old before).size }
 
   // While their number is the same, one with the keys that its position had stays there.
   claim every at, keys in old now {

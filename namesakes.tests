@@ -9,7 +9,17 @@ test "a sibling that has moved is known by its children" {
   expect paired("- abc", "abd") == [1]
   expect paired("abc", "- abd") == [0, 0]
   expect paired("abc xyz", "xyz abc") == [1, 0]
-  expect paired("abc xyz", "xyz klm") == [1, 1]
+  expect paired("abc xyz", "xyw klm") == [1, 1]
+}
+
+test "the only sibling with an earlier one's very keys is that one, and no other is" {
+  expect paired("abcdef a", "a abcdef") == [1, 0]
+  expect paired("aab ab", "ab aab") == [1, 0]
+  expect paired("abcdef a", "a abcdeg") == [1, 0]
+
+  // A position past the end means that it was none of them.
+  expect paired("abc xyz", "xyz klm") == [1, 2]
+  expect paired("abc", "abd abc") == [1, 0]
 }
 
 test "of several that it's like, the most alike is chosen, and then the nearest" {

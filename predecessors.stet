@@ -36,12 +36,32 @@ fn predecessors<K: Ordered + Copy + Owned, V>(
       continue
     }
 
-    now = run.map(tree => tree.children.map(child => child.key))
-    before = known.map(item => keys_of(item.children))
-    for at in namesakes.pair_up(now, before) { found.push(known.get(at)) }
+    for at in pair_up(run, known) { found.push(known.get(at)) }
   }
 
   found
+}
+
+// For each tree of a run with one key, the position among the known items of the one that it was.
+fn pair_up<K: Ordered + Copy + Owned, V>(run: [Tree<K, V>], known: [read Item<K, V>]) -> List<Int> {
+  proved require every tree in run { are_sorted(tree.children) }
+  claim result.size == run.size
+  claim every at, tree in run {
+    if sure_position(run, at, known) is some(was) { tree.children.is_empty() or result[at] == was }
+  }
+
+  now = run.map(tree => tree.children.map(child => child.key))
+  before = known.map(item => keys_of(item.children))
+  prove every at, tree in run, was, item in known {
+    has_keys_of(tree, item) == identical(now[at], before[was])
+  }
+
+  prove every at in 0..run.size, was in 0..known.size {
+    is_same_folder(run, at, known, was) == namesakes.are_same(now, at, before, was)
+  }
+
+  prove every keys in now { keys.is_sorted() }
+  namesakes.pair_up(now, before)
 }
 
 // The keys of the items among these siblings, however deep in groups they are.

@@ -41,8 +41,8 @@ proof fn members_are_sound<K: Ordered, V>(nodes: [Node<K, V>]) {
 proof fn run_is_counted<K: Ordered, V>(trees: [Tree<K, V>], start: Int, end: Int) {
   require 0 <= start < end <= trees.size
   require every at, tree in trees { (tree.key == trees[start].key) == (start <= at < end) }
-  claim count_of_key(trees, trees[start].key) == end - start
   claim every at in start..end { count_of_key(trees[..at], trees[at].key) == at - start }
+  claim identical(namesakes_of(trees, trees[start].key), trees[start..end])
 }
 
 // The item was made from the tree at `at`, starting from that tree's predecessor if it has one.
@@ -90,7 +90,13 @@ proof fn predecessor_in_part<K: Ordered, V>(
   }
 
   key = (front + back)[at].key
-  if at < front.size { prove count_of_key(back, key) == 0 }
+  if at < front.size {
+    prove namesakes_of(back, key).is_empty()
+    prove identical(namesakes_of(front + back, key), namesakes_of(front, key))
+  } else {
+    prove namesakes_of(front, key).is_empty() and count_of_key(front, key) == 0
+    prove identical(namesakes_of(front + back, key), namesakes_of(back, key))
+  }
 }
 
 proof fn folders_join<K: Ordered, V>(
