@@ -1,14 +1,16 @@
 // A new grouping uses poorer breaks only for better sizes, or to save a level.
-import rangegroups { Node, group }
+import random
+import rangegroups { Node, Style, group }
 import time { Date }
 import rangegroups/dates { Dated }
 import rangegroups/numbered
-import ./helpers { all_groups, depth, leaves }
+import ./helpers { all_groups, depth, leaves, numbers, span }
 
-// One item on each of the chosen days, from 1 Jan 2024.
-fn log(last: Str, is_chosen: fn(Date) -> Bool) -> List<Node<Dated, Int>> {
-  days = Date { year: 2024, month: 1, day: 1 }.through(Date.parse(last) else panic("not a date"))
-  group(leaves(days.filter(is_chosen).map(date => Dated { date })), 30, dates.style())
+// One item on each of the chosen days, in this many months from Jan 2024.
+fn log(months: Int, is_chosen: fn(Date) -> Bool) -> List<Node<Dated, Int>> {
+  days = Date { year: 2024, month: 1, day: 1 }.through(Date { year: 2028, month: 12, day: 31 })
+  chosen = days.filter(date => (date.year - 2024) * 12 + date.month <= months and is_chosen(date))
+  group(leaves(chosen.map(date => Dated { date })), 30, dates.style())
 }
 
 fn cuts_within_months(nodes: [Node<Dated, Int>]) -> Int {
@@ -17,7 +19,7 @@ fn cuts_within_months(nodes: [Node<Dated, Int>]) -> Int {
 
 test "with one month more than the limit, a level is saved by cutting hardly any month" {
   is_weekly = each(false, true)
-  nodes = log("2026-07-31", date => if is_weekly { date.weekday() <= 4 } else { date.day <= 16 })
+  nodes = log(31, date => if is_weekly { date.weekday() <= 4 } else { date.day <= 16 })
   expect depth(nodes) == 1 and cuts_within_months(nodes) <= 2
 }
 
@@ -29,7 +31,93 @@ test "with a few more hours than the limit, a level is saved by cutting few of t
 }
 
 test "five years of weekdays are grouped in their sixty months" {
-  nodes = log("2028-12-31", date => date.weekday() <= 5)
+  nodes = log(60, date => date.weekday() <= 5)
   expect depth(nodes) == 2 and cuts_within_months(nodes) == 0
   expect all_groups(nodes).count(it => depth(it.children) == 0) == 60
+}
+
+// The keys of one run, like the days of one month, are in the same thousand.
+fn rate_runs(before: Int, after: Int, advantage: Int) -> Int {
+  if before / 1000 == after / 1000 { 0 } else { advantage }
+}
+
+// Groups runs of these sizes, and gives the positions where the groups of items start and end.
+fn cuts_of_runs(runs: [Int], limit: Int, advantage: Int) -> List<Int> {
+  keys = span(0, runs.size).flat_map(run => span(run * 1000, run * 1000 + runs[run]))
+  nodes = group(leaves(keys), limit, Style { ..numbers(), rate: rate_runs(_, _, advantage) })
+  totals(all_groups(nodes).filter(it => depth(it.children) == 0).map(it => it.children.size))
+}
+
+fn totals(sizes: [Int]) -> List<Int> {
+  List.filled_by(sizes.size + 1, count => sizes[..count].sum())
+}
+
+// How far the groups between these cuts are from half to three quarters full, in all.
+fn distance(cuts: [Int], limit: Int) -> F64 {
+  span(1, cuts.size).sum(at => {
+    size = F64(cuts[at] - cuts[at - 1])
+    (size - size.clamp(0.5 * F64(limit), 0.75 * F64(limit))).abs()
+  })
+}
+
+// Each stretch whose cuts are within runs though whole runs have better sizes. It's given as the
+// number of those cuts, and the number of groups that they save.
+fn harmed_stretches(cuts: [Int], natural: [Int], limit: Int) -> List<(Int, Int)> {
+  shared = cuts.filter(cut => natural.has(cut))
+  span(1, shared.size).filter_map(at => {
+    chosen = cuts.filter(cut => shared[at - 1] <= cut <= shared[at])
+    whole = natural.filter(cut => shared[at - 1] <= cut <= shared[at])
+    is_harmed = chosen.size > 2 and distance(chosen, limit) > distance(whole, limit)
+    if is_harmed { (chosen.size - 2, whole.size - chosen.size) } else { none }
+  })
+}
+
+type RunLimit = Int where 8 <= it <= 40
+
+// Runs that are half to three quarters full, and no more different than one month is from another.
+fn random_runs(count: Int, limit: Int, edit rng: random.Rng) -> List<Int> {
+  sizes = span(limit.ceil_div(2), limit * 3 / 4 + 1)
+  alike = sizes[rng.below(sizes.size)..].first_items(1 + rng.below(4))
+  List.filled_by(count, _ => alike[rng.below(alike.size)])
+}
+
+test "a run is cut into worse sizes only if leaving it whole would add a level" (
+  seed: u64,
+  limit: RunLimit,
+) {
+  set_time_limit(120s)
+  var rng = random.new(seed)
+  runs = random_runs(3 + rng.below(3 * limit), limit, edit rng)
+  cuts = cuts_of_runs(runs, limit, 1 + rng.below(1 << rng.below(9)))
+  for (_, saved) in harmed_stretches(cuts, totals(runs), limit) {
+    expect cuts.size - 1 <= limit < cuts.size - 1 + saved
+  }
+}
+
+// The fewest cuts within runs that leave no more groups than the limit, by a plain search.
+fn fewest_poor_cuts(natural: [Int], limit: Int) -> Int? {
+  size = natural[natural.size - 1]
+  var fewest = List.filled_by(size + 1, end => if end == 0 { some(0) } else { none })
+  for _group in 0..limit {
+    fewest = List.filled_by(size + 1, end => {
+      before = fewest[max(0, end - limit)..max(1, end)].filter_map(count => count).min()
+      (try before) + if natural.has(end) { 0 } else { 1 }
+    })
+  }
+
+  fewest[size]
+}
+
+test "to save a level, much better breaks are given up about as seldom as that needs" (
+  seed: u64,
+  limit: RunLimit,
+) {
+  set_time_limit(120s)
+  var rng = random.new(seed)
+  runs = random_runs(limit + 1 + rng.below(limit / 2), limit, edit rng)
+  cuts = cuts_of_runs(runs, limit, 50 + rng.below(100))
+  harmed = harmed_stretches(cuts, totals(runs), limit).sum(stretch => stretch.0)
+  if harmed > 0 {
+    expect harmed <= 1 + try fewest_poor_cuts(totals(runs), limit)
+  }
 }
