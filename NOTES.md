@@ -57,6 +57,8 @@
   into is no deeper than the deepest of them, whatever their healthy siblings' depth.
 - A group that keeps its range can still move up or down a level. If its parent is too full or too
   sparse, shallow neighbors are put under one new group, where others beside them are deeper.
+- To save a level, a new grouping takes as many groups as that level can hold, so that it gives up
+  few natural breaks. Where it could give up any of several, it's those near the folder's end.
 - A new grouping leaves room to grow, so it can have a level more than the tightest packing would.
 - Two folders have exactly the same children's keys only if each key comes as often in both.
 - Where it's a guess, a folder that's much like the one that had its position starts from that one,

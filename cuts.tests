@@ -48,6 +48,17 @@ test "natural breaks don't add a level" {
   expect cuts.size - 1 <= 20 and cuts.all(cut => cut % 10 == 0)
 }
 
+test "if equal keys keep a level from being saved, no natural break is given up for it" {
+  // Of these 14 runs of seven, only the last three can be cut, which would still leave 13 pieces.
+  natural = List.filled_by(15, run => run * 7)
+  var ratings = row(98, natural, 100)
+  for gap in 0..77 {
+    if ratings[gap] == 0 { ratings[gap] = none }
+  }
+
+  expect choose(ratings, 12) == natural
+}
+
 test "pieces cover the row, keep to the limit and shorten it" (
   pattern: List<Int?>,
   limit: SmallLimit,

@@ -1,6 +1,7 @@
 // A new grouping uses poorer breaks only for better sizes, or to save a level.
+import json
 import random
-import rangegroups { Node, Style, group }
+import rangegroups { Group, Node, Range, Style, group, regroup, ungroup }
 import time { Date }
 import rangegroups/dates { Dated }
 import rangegroups/numbered
@@ -21,6 +22,25 @@ test "with one month more than the limit, a level is saved by cutting hardly any
   is_weekly = each(false, true)
   nodes = log(31, date => if is_weekly { date.weekday() <= 4 } else { date.day <= 16 })
   expect depth(nodes) == 1 and cuts_within_months(nodes) <= 2
+}
+
+// Where the first of those was cut by the version that gave it 18 groups.
+const stored_cuts = """
+  2024-02-11 2024-04-06 2024-06-01 2024-07-13 2024-09-09 2024-11-05 2025-01-01 2025-02-11 2025-04-06
+  2025-06-01 2025-07-13 2025-09-09 2025-11-05 2026-01-01 2026-02-13 2026-04-09 2026-06-05
+  """
+
+test "a grouping that was stored with many months cut keeps its groups" {
+  trees = ungroup(log(31, date => date.day <= 16))
+  cuts = stored_cuts.words().filter_map(text => Date.parse(text)).map(date => Dated { date })
+  groups = List.filled_by(18, at => {
+    range = Range { start: cuts.get(at - 1).map(key => key), end: cuts.get(at).map(key => key) }
+    children = group(trees.filter(tree => range.has(tree.key)), 30, dates.style())
+    Node<Dated, Int>.group(Group { label: dates.style().label(range), range, children })
+  })
+
+  stored = json.decode<List<Node<Dated, Int>>>(json.encode_deep(groups))
+  expect regroup(trees, stored, 30, dates.style()) == stored
 }
 
 test "with a few more hours than the limit, a level is saved by cutting few of them" {

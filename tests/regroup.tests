@@ -50,7 +50,8 @@ test "groups go only when one would be all that's left" {
 }
 
 test "a new limit applies to the previous groups" {
-  expect changed(four_groups, four_groups, 6) == "..5(5) 5..103(5) 103..202(6) 202..301(6) 301..(6)"
+  expect changed(four_groups, four_groups, 6)
+    == "..4(4) 4..102(5) 102..200(5) 200..204(4) 204..302(5) 302..(5)"
   expect changed(four_groups, four_groups, 40) == four_groups.map(key => "{key}").join(" ")
 }
 
