@@ -20,7 +20,8 @@
   own, and may lose its groups or get another's. To be sure, callers would have to give each an id.
 - **Should a stretch of poor breaks be cut as seldom as possible?** It is. With a limit of 50, 5,000
   names like "Img_00001" get full groups, which split at their next item, while 2,000 varied names
-  beside them get about 25 each. Pricing cuts for each stretch would give more even sizes.
+  beside them get about 25 each. Pricing cuts for each stretch would give more even sizes. It's cut
+  more often only at better breaks, and for better sizes.
 - **Whose alphabet does `names.key` follow?** Nobody's. It files Å under A, Ø under O and Й under И,
   where a Swede, a Dane or a Russian would keep them apart. Such callers need a key of their own.
 - **May a label end in a letter that's filed as another, such as ς or й?** No, in all four styles. It
@@ -57,8 +58,12 @@
   into is no deeper than the deepest of them, whatever their healthy siblings' depth.
 - A group that keeps its range can still move up or down a level. If its parent is too full or too
   sparse, shallow neighbors are put under one new group, where others beside them are deeper.
-- To save a level, a new grouping takes as many groups as that level can hold, so that it gives up
-  few natural breaks. Where it could give up any of several, it's those near the folder's end.
+- A new grouping doesn't use poorer breaks that also take its groups further from half to three
+  quarters full, except to save a level. That's judged for each stretch whose cuts are all poorer than
+  its two ends. Its breaks are poorer if its worst cut is worse, or if it has more that are as bad.
+  Its sizes are further if its groups' distances from that band add up to more.
+- To save a level, a new grouping takes as many groups as fit with the top full and the levels
+  between three quarters full. Of equally good breaks, it gives up those near the folder's end.
 - A new grouping leaves room to grow, so it can have a level more than the tightest packing would.
 - Two folders have exactly the same children's keys only if each key comes as often in both.
 - Where it's a guess, a folder that's much like the one that had its position starts from that one,

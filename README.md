@@ -73,7 +73,9 @@ comes before 10. Choose a plain one if their digits are only a code, such as a h
 Higher ratings are more natural, and only their differences matter. A break that's 50 points better
 is worth moving a cut by half a group's size, so scale your ratings up for more natural breaks, or
 down for more even sizes. New groups aim to be half to three quarters full, but where a stretch has
-only breaks that are much worse than the rest of its folder's, they can be full.
+only breaks that are much worse than the rest of its folder's, they can be full. A new grouping
+doesn't use poorer breaks that also take it further from those sizes, except to save a level, and
+then about as seldom as that needs.
 
 ## Numbered names
 ```stet
@@ -181,8 +183,9 @@ In the numbered styles:
   isn't always right.
 - That `group` puts no groups in a folder which fits. `regroup` can, even in a new folder, if it
   shares its key with one that had groups.
-- That a grouping has few levels, and that its cuts balance natural breaks against even sizes. They
-  aren't always the best: with a few more natural breaks than the limit, many can go unused.
+- That a grouping has few levels, that its cuts balance natural breaks against even sizes, and that
+  poorer breaks don't come with worse sizes. That's drawn for runs, such as months, of good sizes.
+  The search isn't exhaustive, so among irregular breaks it can miss a better way to cut a stretch.
 - That the four styles' labels read as having just the keys of their ranges, that their boundaries
   are round, how they rate breaks, and `names.key`.
 - Which labels are shortened, which say "before", and which names are quoted.

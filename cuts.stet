@@ -4,6 +4,8 @@
 // none if it mustn't be cut. A list of cuts starts with 0 and ends with n, and each two cuts in a
 // row enclose one piece.
 
+part recut
+part proofs/pieces
 part proofs/queue
 
 // With a limit of 1, no amount of grouping would make a row shorter.
@@ -60,7 +62,9 @@ pub fn choose(ratings: [Int?], limit: Limit) -> List<Int> {
     per_cut: i128(going_rate(ratings, plan.pieces - 1)),
   }
 
-  cheapest_within(ratings, prices, plan.max_pieces)
+  cuts = cheapest_within(ratings, prices, plan.max_pieces)
+  is_level_saved = cuts.size - 1 <= plan.max_pieces
+  recut_row(cuts, ratings, limit, if is_level_saved { plan.max_pieces } else { ratings.size })
 }
 
 // An extra level costs every visitor a click. So this returns the cheapest cuts that make at most
@@ -192,7 +196,7 @@ data Start { at: Int, cost: Cost, best_from: Int }
 // A piece's cost is convex in its size. So once a later start beats an earlier one, it does so for
 // all later ends, and a queue can hold just the starts that will have a turn at being the best.
 fn cheapest(ratings: [Int?], prices: Prices) -> List<Int> {
-  proved require ratings.size >= prices.limit and can_cut(ratings, prices.limit)
+  proved require ratings.size >= 1 and prices.limit <= 1 << 56 and can_cut(ratings, prices.limit)
   claim are_cuts(result, ratings, prices.limit)
 
   size = ratings.size + 1

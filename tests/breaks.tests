@@ -4,6 +4,7 @@ import random
 import rangegroups { Group, Node, Range, Style, group, regroup, ungroup }
 import time { Date }
 import rangegroups/dates { Dated }
+import rangegroups/names
 import rangegroups/numbered
 import ./helpers { all_groups, depth, leaves, numbers, span }
 
@@ -54,6 +55,26 @@ test "five years of weekdays are grouped in their sixty months" {
   nodes = log(60, date => date.weekday() <= 5)
   expect depth(nodes) == 2 and cuts_within_months(nodes) == 0
   expect all_groups(nodes).count(it => depth(it.children) == 0) == 60
+}
+
+test "a month that needs two groups doesn't get three smaller ones" {
+  days = ungroup(log(60, date => date.weekday() <= 5)).map(tree => tree.key.date)
+  keys = days.flat_map(date => [Dated { date, name: "A" }, Dated { date, name: "B" }])
+  groups = all_groups(group(leaves(keys), 30, dates.style()))
+
+  // Only a month of 23 weekdays has better sizes in three: 14, 16 and 16, against 22 and 24.
+  due = days.chunks_by(date => date.month).sum(month => if month.size == 23 { 3 } else { 2 })
+  expect groups.count(it => depth(it.children) == 0) == due
+}
+
+test "a first letter that has a good size isn't halved, though the rest of its folder breaks badly" {
+  var files = span(0, 2000).map(n => "IMG_{n.zero_pad(4)}")
+  for first in "JKLMNOPQRSTUVWXYZ".chars {
+    files += span(0, 16).map(n => "{first}{if n < 8 { "a" } else { "o" }}{n % 8}")
+  }
+
+  groups = all_groups(group(leaves(files), 30, names.style()))
+  expect groups.any(it => it.label == "M" and it.children.size == 16)
 }
 
 // The keys of one run, like the days of one month, are in the same thousand.
