@@ -192,5 +192,6 @@ In the numbered styles:
 - The rest of the order of numbered keys, against a plain model, that names with no digits get the
   plain styles' groups, and that a grouping stored in another style doesn't load.
 - The place that a refusal names, that a NaN is refused in any part of a key or a range, and JSON.
-- That time grows in step with the tree, for six shapes of tree and three of numbered names.
+- That time grows in step with the tree, for six shapes of tree, three of numbered names, and ratings
+  that keep rising or falling.
 - That `ungroup`, `group_for` and `find` return without a panic when you call them.

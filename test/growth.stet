@@ -1,5 +1,5 @@
 // Checks that no call's time grows much faster than its tree, whatever the tree's shape.
-import rangegroups { Tree }
+import rangegroups { Style, Tree }
 import tasks
 import rangegroups/names
 
@@ -55,6 +55,19 @@ fn keeps_pace(shape: Shape) -> Bool {
   ].all(passed => passed)
 }
 
+fn sloping_rate(_before: Text, after: Text, slope: Int) -> Int {
+  slope * (after.to_int() else panic("a key isn't a number"))
+}
+
+// Where each break is better than the last, or worse, each stretch of poorer ones is inside the
+// next.
+fn keeps_pace_on_slope(slope: Int) -> Bool {
+  (trees, style) = (trees_of(:flat, 0), Style { ..names.style(), rate: sloping_rate(_, _, slope) })
+  is_prompt("slope {slope}: group", () => rangegroups.group(trees, 2, style).size)
+}
+
 fn main() -> u8 {
-  if Shape.all.count(shape => not keeps_pace(shape)) == 0 { 0 } else { 1 }
+  slow_shapes = Shape.all.count(shape => not keeps_pace(shape))
+  slow_slopes = [1, -1].count(slope => not keeps_pace_on_slope(slope))
+  if slow_shapes + slow_slopes == 0 { 0 } else { 1 }
 }
