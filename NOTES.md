@@ -64,7 +64,8 @@
   Its sizes are further if its groups' distances from that band add up to more.
 - To save a level, a new grouping takes as many groups as fit with the top full and the levels
   between three quarters full. Of equally good breaks, it gives up those near the folder's end.
-- A new grouping leaves room to grow, so it can have a level more than the tightest packing would.
+- A new grouping leaves room to grow, so it can have a level more than the tightest packing would,
+  or two at a small limit.
 - Two folders have exactly the same children's keys only if each key comes as often in both.
 - Where it's a guess, a folder that's much like the one that had its position starts from that one,
   unless their number has changed and another is a closer match, with over half of the two folders'

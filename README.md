@@ -47,7 +47,8 @@ empty, overlap or don't nest.
 ## Styles
 Choose a numbered style if your names count things, as invoices, scans and versions do, so that 2
 comes before 10. Choose a plain one if their digits are only a code, such as a hash, or if "007" and
-"7" must differ. Names with no digits get the same groups and labels either way.
+"7" must differ. Neither puts decimals in order of value. Names with no digits get the same groups
+and labels either way.
 
 | Your items | Style | Key |
 |-|-|-|
@@ -128,10 +129,24 @@ A group's children are those directly inside it, however deep each of them is.
 
 Labels are written afresh, so a grouping that an earlier version stored gets today's wording.
 
-Each call reads the whole tree, and copies its keys and values. 200,000 names take about 50 ms,
-and numbered ones about twice that. When folders with one key come or go, those with children's keys
-in common are compared in pairs: 1,000 that each have the same 50 take a quarter of a second, and
-4,000 take four seconds.
+## Limits
+- **Decimals aren't in order of value.** The numbered styles read the digits after a point as a number
+  of their own. So "0.5" comes before "0.25", and "1.05" and "1.5" have equal keys.
+- **Hebrew and Arabic vowel marks count in a key.** `names.key` and `numbered.key` ignore only the
+  accents of Latin, Greek and Cyrillic, so a name with vowel marks isn't found under the one without.
+- **New groups can be only a quarter full,** one removal from too sparse, where their breaks are much
+  better than the rest of their folder's. At limit 30, the names "aa" to "ah", "ba" to "bh" and so on
+  get groups of 16, but of 8 beside "IMG_0000" to "IMG_1999".
+- **Small limits can take extra levels.** At limit 4, 16,384 invoices get eight levels of groups,
+  where six would hold them. A folder that grows through `regroup` can get a few more than a new one.
+- **Raising the limit leaves extra levels,** since healthy groups stay. 9,000 invoices that were
+  grouped at limit 3 have eight levels when they're regrouped at 12. Call `group` to get four.
+- **Time.** Each call reads the whole tree, and copies its keys and values. 200,000 names take about
+  0.1 s, and numbered ones up to half as long again.
+- **Many folders with one key are slow.** When some come or go, those that have to be guessed and
+  have children's keys in common are compared in pairs. Removing one of 1,000 that each have the
+  same 50 children took about half a second, with Int keys, names or numbered names. With 4,000, it
+  took 8 s with Int keys, and about 10 s with names or numbered names such as "Scan 7".
 
 ## What's proved
 The proofs cover any tree, limit and previous grouping, in the four ready-made styles. A style or a

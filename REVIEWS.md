@@ -1,4 +1,6 @@
 # Reviews
+Bugs 1 to 3 below have since been fixed. Of the points for the owner, those about labels and about a
+new folder's groups have been fixed too, and README.md gives the others as limits.
 
 ## 8 Jan 2027, of commit 6cda754
 I called the package from a separate program, and tried:
