@@ -55,19 +55,21 @@ fn keeps_pace(shape: Shape) -> Bool {
   ].all(passed => passed)
 }
 
-fn sloping_rate(_before: Text, after: Text, slope: Int) -> Int {
-  slope * (after.to_int() else panic("a key isn't a number"))
+// The package's claim that it doesn't panic covers this style too, so any key has a rating.
+fn sloping_rate(_before: Text, after: Text, slope: i8) -> Int {
+  number = i32.of(after.to_int() else return 0) else return 0
+  Int(slope) * Int(number)
 }
 
 // Where each break is better than the last, or worse, each stretch of poorer ones is inside the
 // next.
-fn keeps_pace_on_slope(slope: Int) -> Bool {
+fn keeps_pace_on_slope(slope: i8) -> Bool {
   (trees, style) = (trees_of(:flat, 0), Style { ..names.style(), rate: sloping_rate(_, _, slope) })
   is_prompt("slope {slope}: group", () => rangegroups.group(trees, 2, style).size)
 }
 
 fn main() -> u8 {
   slow_shapes = Shape.all.count(shape => not keeps_pace(shape))
-  slow_slopes = [1, -1].count(slope => not keeps_pace_on_slope(slope))
+  slow_slopes = [i8(1), i8(-1)].count(slope => not keeps_pace_on_slope(slope))
   if slow_shapes + slow_slopes == 0 { 0 } else { 1 }
 }
