@@ -192,8 +192,8 @@ In the numbered styles:
 - That a healthy group of groups stays while those inside it split, merge or have items between
   them, that sparse neighbors merge, and that regrouping an unchanged tree changes nothing. Random
   histories try those with nested folders, changing limits and three styles.
-- That no other folder gets the groups of one that's surely the same as before. The pairing is proved
-  to give it to no other, and that each starts only from its pair is tested.
+- That no other folder gets the groups of one that's the only exact match. The step that pairs lists
+  of keys is proved never to give it to another, but no claim follows that through to the result.
 - That a folder which shares its key keeps its groups when its children change. That's a guess, and
   isn't always right.
 - That `group` puts no groups in a folder which fits. `regroup` can, even in a new folder, if it

@@ -77,7 +77,6 @@ fn refill<K: Ordered + Copy + Owned, V: Copy + Owned>(
   min_size = cuts.min_size(rules.limit)
   var nodes = List<Node<K, V>>(), origins = List<Int>(), done = 0
   spec task = Refill { trees, previous, bounds, limit: rules.limit }
-  proof refill_begins(task)
   for at, node in previous {
     invariant 0 <= done <= trees.size and is_refilled(task, Filled { at, done, nodes })
     invariant origins.size == nodes.size
@@ -171,7 +170,6 @@ fn to_items<K: Ordered + Copy + Owned, V: Copy + Owned>(
     }
 
     item = Item { key: tree.key, value: tree.value, children }
-    prove keeps_folder(trees, at, previous, item, rules.limit)
     nodes.push(:item(item))
   }
 

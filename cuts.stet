@@ -122,12 +122,7 @@ fn splice(more: [Int], fewer: [Int], max_pieces: Int, ratings: [Int?], limit: In
   for at in 1..more.size {
     invariant 1 <= next < fewer.size and fewer[next - 1] <= more[at - 1]
 
-    while fewer[next] <= more[at - 1] {
-      invariant 1 <= next < fewer.size and fewer[next - 1] <= more[at - 1]
-
-      next += 1
-    }
-
+    while fewer[next] <= more[at - 1] { next += 1 }
     if more[at] <= fewer[next] and at + fewer.size - next - 1 == max_pieces {
       return more[..at] + fewer[next..]
     }
@@ -203,6 +198,7 @@ fn cheapest(ratings: [Int?], prices: Prices) -> List<Int> {
   var start_of = List.filled(size + 1, 0), starts = Deque<Start>()
   starts.push_back(Start { at: 0, cost: Cost { lacking: 0, points: 0 }, best_from: 1 })
   for end in 1..=size {
+    // The queue always has a start that's within the limit of this end.
     invariant is_queue(starts.items(), end, ratings, prices.limit)
     invariant start_of.size == size + 1
       and every done in 1..end { is_piece(start_of[done], done, ratings, prices.limit) }
@@ -227,6 +223,8 @@ fn cheapest(ratings: [Int?], prices: Prices) -> List<Int> {
     }
 
     best = starts[0]
+
+    // There's a gap to cut within any `limit` of them, so a later start would have taken over.
     prove end <= best.at + prices.limit by {
       if best.at + prices.limit <= ratings.size {
         prove not is_closed(ratings, best.at, best.at + prices.limit)

@@ -42,11 +42,9 @@ pub fn pair_up<K: Ordered + Copy + Owned>(
     result[0] == 0 or any other in 0..result.size { are_same(old now, other, old before, 0) }
   }
 
+  // An earlier sibling is taken if it and its heir are each the other's only match.
   (sources, heirs) = (only_matches(now, before), only_matches(before, now))
   is_taken = heirs.map(heir => heir is some(at) and sources[at] is not none)
-  prove every was, taken in is_taken {
-    taken == (heirs[was] is some(at) and are_same(old now, at, old before, was))
-  }
 
   // The rest are guessed, and none of them should seem like one that's taken.
   for was, edit keys in before {

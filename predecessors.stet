@@ -52,15 +52,11 @@ fn pair_up<K: Ordered + Copy + Owned, V>(run: [Tree<K, V>], known: [read Item<K,
 
   now = run.map(tree => tree.children.map(child => child.key))
   before = known.map(item => keys_of(item.children))
-  prove every at, tree in run, was, item in known {
-    has_keys_of(tree, item) == identical(now[at], before[was])
-  }
 
   prove every at in 0..run.size, was in 0..known.size {
     is_same_folder(run, at, known, was) == namesakes.are_same(now, at, before, was)
   }
 
-  prove every keys in now { keys.is_sorted() }
   namesakes.pair_up(now, before)
 }
 

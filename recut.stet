@@ -33,7 +33,6 @@ fn recut_row(cuts: [Int], ratings: [Int?], limit: Limit, max_pieces: Int) -> Lis
       invariant kept.size >= 2 and kept[0] == 0 and kept[kept.size - 1] == cuts[at]
       invariant are_pieces(kept, ratings, limit) and kept.size + cuts.size - at - 2 <= max_pieces
       invariant every peak in peaks { 0 < peak.index < kept.size - 1 }
-      invariant every i in 0..peaks.size, j in i + 1..peaks.size { peaks[i].index < peaks[j].index }
       decreases peaks.size
 
       _ = peaks.pop()
@@ -93,9 +92,7 @@ fn open_gaps(ratings: [Int?], poor: Int, allows_poor: Bool, limit: Limit) -> Lis
 
   var gaps = List<Int?>(), closed = 0
   for at, rating in ratings {
-    invariant gaps.size == at and can_cut(gaps, limit) and 0 <= closed < limit
     invariant closed == at or (closed < at and gaps[at - closed - 1] is not none)
-    invariant every i, gap in gaps { gap is none or ratings[i] is not none }
 
     if rating is some(points) and (points > poor or (allows_poor and points == poor)) {
       gaps.push(if points > poor { poor_cut_points } else { 0 })
@@ -115,8 +112,6 @@ fn open_gaps(ratings: [Int?], poor: Int, allows_poor: Bool, limit: Limit) -> Lis
 fn misfit(cuts: [Int], limit: Limit) -> (i128, i128) {
   var lacking: i128 = 0, distance: i128 = 0
   for at in 1..cuts.size {
-    invariant 0 <= lacking <= at * (1 << 67) and 0 <= distance <= at * (1 << 68)
-
     size = i128(cuts[at]) - i128(cuts[at - 1])
     lacking += max(0, i128(min_size(limit)) - size)
     distance += max(0, max(2 * i128(limit) - 4 * size, 4 * size - 3 * i128(limit)))

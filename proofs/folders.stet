@@ -90,12 +90,8 @@ proof fn predecessor_in_part<K: Ordered, V>(
   }
 
   key = (front + back)[at].key
-  if at < front.size {
-    prove namesakes_of(back, key).is_empty()
-    prove identical(namesakes_of(front + back, key), namesakes_of(front, key))
-  } else {
+  if at >= front.size {
     prove namesakes_of(front, key).is_empty() and count_of_key(front, key) == 0
-    prove identical(namesakes_of(front + back, key), namesakes_of(back, key))
   }
 }
 

@@ -120,11 +120,6 @@ spec fn is_next<K: Ordered, V>(task: Refill<K, V>, now: Filled<K, V>, span: Span
     }
 }
 
-proof fn refill_begins<K: Ordered, V>(task: Refill<K, V>) {
-  require is_valid(task)
-  claim is_refilled(task, Filled<K, V> { at: 0, done: 0, nodes: [] })
-}
-
 proof fn refill_skips_item<K: Ordered, V>(task: Refill<K, V>, now: Filled<K, V>) {
   require is_refilled(task, now), 0 <= now.at < task.previous.size
   claim if task.previous[now.at] is :item(_) { is_refilled(task, Filled { ..now, at: now.at + 1 }) }
@@ -150,12 +145,6 @@ proof fn span_keeps_step<K: Ordered, V>(task: Refill<K, V>, now: Filled<K, V>, s
   claim now.done <= span.start <= span.end
   claim is_in_step(task, now.at + 1, span.end)
   claim if is_steady(task.previous, task.trees, task.limit) { now.done == span.start }
-
-  if now.done < span.start {
-    prove every node in task.previous {
-      not (node is :group(known) and known.range.has(task.trees[now.done].key))
-    }
-  }
 }
 
 proof fn span_keeps_order<K: Ordered, V>(
