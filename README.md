@@ -40,9 +40,9 @@ a photo library.
 | `group_for(nodes, key)` | The one group among these siblings that a key leads to, if any. |
 | `find(nodes, key)` | The items with that key, however deep in groups they are. |
 
-A `Tree` has a key, a value and children. A call fails, and says where, if siblings aren't sorted by
-key or more of them share a key than the limit. `regroup` also fails if the previous ranges are
-empty, overlap or don't nest.
+A `Tree` has a key, a value and children. Siblings may share a key, and then stay together. A call
+fails, and says where, if siblings aren't sorted by key or more of them share a key than the limit.
+`regroup` also fails if the previous ranges are empty, overlap or don't nest.
 
 ## Styles
 Choose a numbered style if your names count things, as invoices, scans and versions do, so that 2
@@ -120,12 +120,13 @@ Unique keys avoid that.
 | A group with | What happens to it |
 |-|-|
 | More children than the limit | It's split, which may overfill its parent in turn. |
-| Fewer than a quarter of the limit | It merges with neighbors that are too sparse or too full. Healthy ones are left alone. |
+| Fewer than a quarter of the limit | It merges with neighbors that are too sparse or too full. Healthy ones are left alone, so between those it stays small. |
 | One child or none | It gives way to that child, so items can stand beside groups. |
 | All of its folder's items | It gives way to its children. |
 | Anything else | It keeps its range and its label. |
 
-A group's children are those directly inside it, however deep each of them is.
+A group's children are those directly inside it, however deep each of them is. A folder's groups don't
+go as soon as its items would fit without them, so one that hovers at the limit doesn't flicker.
 
 Labels are written afresh, so a grouping that an earlier version stored gets today's wording.
 
@@ -134,6 +135,8 @@ Labels are written afresh, so a grouping that an earlier version stored gets tod
   of their own. So "0.5" comes before "0.25", and "1.05" and "1.5" have equal keys.
 - **Hebrew and Arabic vowel marks count in a key.** `names.key` and `numbered.key` ignore only the
   accents of Latin, Greek and Cyrillic, so a name with vowel marks isn't found under the one without.
+- **A word that only looks like one of a label's own isn't quoted.** That goes for "to" with a Cyrillic
+  о, or with a soft hyphen inside it.
 - **New groups can be only a quarter full,** one removal from too sparse, where their breaks are much
   better than the rest of their folder's. At limit 30, the names "aa" to "ah", "ba" to "bh" and so on
   get groups of 16, but of 8 beside "IMG_0000" to "IMG_1999".
