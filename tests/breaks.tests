@@ -6,7 +6,7 @@ import time { Date }
 import rangegroups/dates { Dated }
 import rangegroups/names
 import rangegroups/numbered
-import ./helpers { all_groups, depth, leaves, numbers, span }
+import ./helpers { all_groups, depth, labels, leaves, numbers, sizes, span }
 
 // One item on each of the chosen days, in this many months from Jan 2024.
 fn log(months: Int, is_chosen: fn(Date) -> Bool) -> List<Node<Dated, Int>> {
@@ -23,6 +23,13 @@ test "with one month more than the limit, a level is saved by cutting hardly any
   is_weekly = each(false, true)
   nodes = log(31, date => if is_weekly { date.weekday() <= 4 } else { date.day <= 16 })
   expect depth(nodes) == 1 and cuts_within_months(nodes) <= 2
+}
+
+test "the months that are given up to save a level are the last ones" {
+  nodes = log(31, date => date.day <= 16)
+  expect sizes(nodes) == List.filled(28, 16) + [24, 24]
+  expect cuts_within_months(nodes[..28]) == 0
+  expect labels(nodes[28..]) == ["1 May 2026 to 8 Jun 2026", "9 Jun 2026 onward"]
 }
 
 // Where the first of those was cut by the version that gave it 18 groups.
@@ -77,6 +84,25 @@ test "a first letter that has a good size isn't halved, though the rest of its f
   expect groups.any(it => it.label == "M" and it.children.size == 16)
 }
 
+test "new groups can be only a quarter full, where their breaks are much better than the rest" {
+  letters = "abcdefghijklmnopqrstuvwxyz".char_list()
+  files = letters.flat_map(first => letters[..8].map(second => names.key("{first}{second}")))
+  alone = group(leaves(files), 30, names.style())
+  expect sizes(alone) == List.filled(13, 16) and labels(alone[..2]) == ["Up to B", "C to D"]
+
+  photos = span(0, 2000).map(n => names.key("IMG_{n.zero_pad(4)}"))
+  nodes = group(leaves((files + photos).sorted()), 30, names.style())
+  expect nodes[0] is :group(first)
+    and first.label == "Up to H"
+    and labels(first.children) == ["Up to A", "B", "C", "D", "E", "F", "G", "H"]
+    and sizes(first.children) == List.filled(8, 8)
+}
+
+test "a small limit can take extra levels" {
+  keys = span(1, 16_385).map(n => numbered.key("Invoice {n}"))
+  expect depth(group(leaves(keys), 4, numbered.style())) == 8
+}
+
 // The keys of one run, like the days of one month, are in the same thousand.
 fn rate_runs(before: Int, after: Int, advantage: Int) -> Int {
   if before / 1000 == after / 1000 { 0 } else { advantage }
@@ -89,9 +115,7 @@ fn cuts_of_runs(runs: [Int], limit: Int, advantage: Int) -> List<Int> {
   totals(all_groups(nodes).filter(it => depth(it.children) == 0).map(it => it.children.size))
 }
 
-fn totals(sizes: [Int]) -> List<Int> {
-  List.filled_by(sizes.size + 1, count => sizes[..count].sum())
-}
+fn totals(runs: [Int]) -> List<Int> { List.filled_by(runs.size + 1, count => runs[..count].sum()) }
 
 // How far the groups between these cuts are from half to three quarters full, in all.
 fn distance(cuts: [Int], limit: Int) -> F64 {
@@ -117,8 +141,8 @@ type RunLimit = Int where 8 <= it <= 40
 
 // Runs that are half to three quarters full, and no more different than one month is from another.
 fn random_runs(count: Int, limit: Int, edit rng: random.Rng) -> List<Int> {
-  sizes = span(limit.ceil_div(2), limit * 3 / 4 + 1)
-  alike = sizes[rng.below(sizes.size)..].first_items(1 + rng.below(4))
+  good = span(limit.ceil_div(2), limit * 3 / 4 + 1)
+  alike = good[rng.below(good.size)..].first_items(1 + rng.below(4))
   List.filled_by(count, _ => alike[rng.below(alike.size)])
 }
 

@@ -2,7 +2,10 @@ import random
 import rangegroups { Style, Tree, find, group, ungroup }
 import sim
 import tasks
-import ./helpers { SmallLimit, depth, expect_rules, groupable, leaves, numbers, sketch, span }
+import rangegroups/names
+import ./helpers {
+  SmallLimit, depth, expect_rules, groupable, leaves, numbers, outline, sketch, span,
+}
 
 fn grouped(keys: [Int], limit: Int) -> Text { sketch(group(leaves(keys), limit, numbers())) }
 
@@ -45,6 +48,14 @@ test "a tree that can't be grouped is refused, with the place" {
   trees = [Tree { key: 1, value: 0 }, Tree { key: 2, value: 0, children: leaves([5, 4]) }]
   message = sketch(group(trees, 5, numbers())) catch problem { "{problem}" }
   expect message == "the item at [1, 1] is out of order"
+}
+
+test "the refusal of too many equal keys says where, and why" {
+  inner = Tree<Text, Int> { key: "B", value: 1, children: leaves<Text>(["A", "X", "X", "X"]) }
+  trees = leaves<Text>(["A"]) + [inner]
+  message = outline(group(trees, 2, names.style())) catch problem { "{problem}" }
+  expect message
+    == "the item at [1, 3] is over the limit for siblings with one key, which can't be split up"
 }
 
 fn first_of(before: Int, _after: Int) -> Int { before }

@@ -65,6 +65,11 @@ pub fn labels<K, V>(nodes: [Node<K, V>]) -> List<Text> {
   nodes.filter_map(node => if node is :group(inserted) { copy inserted.label } else { none })
 }
 
+// How many children each of the groups among these siblings has.
+pub fn sizes<K, V>(nodes: [Node<K, V>]) -> List<Int> {
+  nodes.filter_map(node => if node is :group(inserted) { inserted.children.size } else { none })
+}
+
 pub fn all_groups<K: Copy + Owned>(nodes: [Node<K, Int>]) -> List<Group<K, Int>> {
   var groups = List<Group<K, Int>>()
   for node in nodes {

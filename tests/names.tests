@@ -1,6 +1,7 @@
 import rangegroups { Range, group }
 import unicode
 import rangegroups/names
+import rangegroups/numbered
 import ./helpers { leaves, outline }
 
 fn label(start: Text?, end: Text?) -> Text { names.style().label(Range { start, end }) }
@@ -59,6 +60,11 @@ test "a key ignores case and accents" {
 test "a letter with a stroke, or without its dot, is filed under the plain letter" {
   expect names.key("Łódź") == "Lodz" and names.key("Đặng") == "Dang" and names.key("Ærø") == "Aero"
   expect names.key(each("IŞIK", "Işık")) == "Isik"
+}
+
+test "Hebrew vowel marks count in a key, in both styles for names" {
+  (marked, bare) = ("שָׁלוֹם", "שלום")
+  expect names.key(marked) != names.key(bare) and numbered.key(marked) != numbered.key(bare)
 }
 
 test "no character's key depends on its case, or on how its accent was typed" {

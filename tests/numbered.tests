@@ -20,6 +20,10 @@ test "signs, commas and other scripts' digits are just characters" {
   expect key("-2") < key("-10") and key("1,000") < key("2") and key("١٠") < key("٢")
 }
 
+test "decimals aren't in order of value" {
+  expect key("0.5") < key("0.25") and key("1.05") == key("1.5")
+}
+
 test "keys compare as their pieces do" (seed: u64) {
   var rng = random.new(seed)
   shared = random_name(edit rng)

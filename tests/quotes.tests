@@ -23,6 +23,24 @@ test "a name that has one of a label's own words is quoted" {
   expect top_labels(titles, 3) == ["Up to “Before r”", "“Before s”", "“Before t” onward"]
 }
 
+// A range's label, which has to be the same in both styles for names.
+fn label_in_both(start: Str, end: Str?) -> Text {
+  plain = Range { start: names.key(start), end: end.map(name => names.key(name)) }
+  range = Range { start: numbered.key(start), end: end.map(name => numbered.key(name)) }
+  expect numbered.style().label(range) == names.style().label(plain)
+  numbered.style().label(range)
+}
+
+test "a word that only looks like one of a label's own isn't quoted" {
+  expect label_in_both("Go to", none) == "“Go to” onward"
+  name = each("Go t\u{43e}", "Go t\u{ad}o")
+  expect label_in_both(name, none) == "{name} onward"
+}
+
+test "the names that start with 'All' are called just that" {
+  expect label_in_both("All", "Alm") == "All"
+}
+
 // One group as it was stored before names were quoted, with the four words from this position.
 fn stored_group(label: Str, range: Str, first: Int) -> Text {
   items = span(first, first + 4).map(at => {

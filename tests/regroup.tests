@@ -1,6 +1,7 @@
 import json
 import rangegroups { Group, Node, Range, Style, Tree, group, regroup, ungroup }
-import ./helpers { expect_rules, groupable, leaves, numbers, sketch, span }
+import rangegroups/names
+import ./helpers { expect_rules, groupable, leaves, numbers, outline, sketch, span }
 
 // With a limit of 12, a group is too sparse below 3 children.
 const four_groups = span(0, 7) + span(100, 107) + span(200, 207) + span(300, 307)
@@ -118,6 +119,14 @@ test "a previous grouping with impossible ranges is refused" {
   }
 
   expect regroup(leaves([1]), previous, 3, numbers()) fails :damaged_previous
+}
+
+test "the refusal of a previous grouping says what's wrong with it" {
+  ranges = [Range<Text> { start: "A", end: "M" }, Range<Text> { start: "K" }]
+  previous = ranges.map(range => Node<Text, Int>.group(Group { label: "", range, children: [] }))
+  trees = leaves<Text>(["A"])
+  message = outline(regroup(trees, previous, 2, names.style())) catch problem { "{problem}" }
+  expect message == "the previous grouping has ranges that are empty, overlap or don't nest"
 }
 
 test "no previous grouping can break the rules" (previous: List<Node<Int, Int>>, keys: List<i8>) {
