@@ -177,136 +177,6 @@ fn to_items<K: Ordered + Copy + Owned, V: Copy + Owned>(
   nodes
 }
 
-// Mends a row whose groups are up to `level` high. A node's origin is the height of the group that
-// it was let out of, or 0 if it's one of the row's own. The row's own healthy groups stay as they
-// are, however deep. Each stretch between them is grouped afresh, as high as its highest origin, or
-// else as high as the row.
-fn settle<K: Ordered + Copy + Owned, V: Copy + Owned>(
-  take nodes: List<Node<K, V>>,
-  origins: [Int],
-  level: Int,
-  bounds: Range<K>,
-  rules: Rules<K>,
-) -> List<Node<K, V>> {
-  spec is_whole = are_healthy(old nodes, rules.limit) and every origin in origins { origin == 0 }
-
-  proved require all_follow(nodes, rules), level >= 0
-  proved require origins.size == nodes.size and every origin in origins { 0 <= origin <= level }
-  proved require is_row(nodes, bounds), can_pack(nodes, rules.limit)
-  claim all_follow(result, rules)
-  claim preserves(old nodes, result, rules.limit)
-  claim is_row(result, bounds)
-  claim if level == 0 or is_whole { identical(result, old nodes) }
-  claim if are_level(old nodes, origins, level) { levels(result) <= level }
-  claim terminates
-  decreases (level, 1)
-
-  if level == 0 { return nodes }
-  var settled = List<Node<K, V>>(), loose = List<Node<K, V>>(), start = copy bounds.start
-  var highest = 0
-  spec row = Row { nodes, bounds, limit: rules.limit }
-  for at, node in take nodes {
-    // The nodes that have been passed are now the settled ones, and then the loose ones.
-    invariant is_partway(row, Progress { at, done: settled, start, open: loose })
-    invariant all_follow(settled, rules) and all_follow(loose, rules)
-    invariant 0 <= highest <= level
-    invariant if are_level(old nodes, origins, level) {
-      (highest == 0 or highest == level)
-        and are_below(settled, level + 1)
-        and are_below(loose, level)
-    }
-
-    invariant if is_whole { loose.is_empty() and identical(settled, (old nodes)[..at]) }
-
-    spec now = Progress { at, done: settled, start, open: loose }
-    proof row_goes_on(row, now)
-    highest = max(highest, origins[at])
-    match take node {
-      :group(inserted) => if origins[at] > 0 {
-        loose.push(:group(inserted))
-      } else if inserted.children.size < cuts.min_size(rules.limit) {
-        loose.append(take inserted.children)
-      } else {
-        proof open_part_is_row(row, now)
-        stretch = Range { start, end: inserted.range.start }
-
-        // allow(deep-input): gather settles its nodes one level lower.
-        gathered =
-          gather(replace(edit loose, []), if highest > 0 { highest } else { level }, stretch, rules)
-        proof row_keeps_group(row, now, gathered)
-        settled.append(gathered)
-        start = inserted.range.end
-        highest = 0
-        settled.push(:group(inserted))
-      }
-      :item(item) => loose.push(:item(item))
-    }
-  }
-
-  spec last = Progress { at: row.nodes.size, done: settled, start, open: loose }
-  proof open_part_is_row(row, last)
-  stretch = Range { start, end: bounds.end }
-  gathered = gather(loose, if highest > 0 { highest } else { level }, stretch, rules)
-  proof row_ends(row, last, gathered)
-  settled.append(gathered)
-  settled
-}
-
-// Makes a row of groups that are `level` high, by grouping the lower nodes between them.
-fn even_out<K: Ordered + Copy + Owned, V: Copy + Owned>(
-  take nodes: List<Node<K, V>>,
-  level: Int,
-  bounds: Range<K>,
-  rules: Rules<K>,
-) -> List<Node<K, V>> {
-  proved require all_follow(nodes, rules), level >= 0
-  proved require is_row(nodes, bounds), can_pack(nodes, rules.limit)
-  claim all_follow(result, rules)
-  claim preserves(old nodes, result, rules.limit)
-  claim is_row(result, bounds)
-  claim if level == 0 { identical(result, old nodes) }
-  claim if levels(old nodes) <= level { levels(result) <= level }
-  claim terminates
-  decreases (level, 2)
-
-  if level == 0 { return nodes }
-  origins = nodes.map(
-    node => if node is :group(inserted) and height(inserted.children) < level - 1 {
-      level
-    } else {
-      0
-    }
-  )
-  settle(nodes, origins, level, bounds, rules)
-}
-
-// Groups the nodes of one stretch. They may come from several parents, and sparse groups that have
-// just become neighbors are merged first.
-fn gather<K: Ordered + Copy + Owned, V: Copy + Owned>(
-  take loose: List<Node<K, V>>,
-  level: Int,
-  stretch: Range<K>,
-  rules: Rules<K>,
-) -> List<Node<K, V>> {
-  proved require all_follow(loose, rules), level > 0
-  proved require is_row(loose, stretch), can_pack(loose, rules.limit)
-  claim all_follow(result, rules)
-  claim preserves(old loose, result, rules.limit)
-  claim is_row(result, stretch)
-  claim if (old loose).is_empty() { result.is_empty() }
-  claim if levels(old loose) < level { levels(result) <= level }
-  claim terminates
-  decreases (level, 0)
-
-  if loose.is_empty() { return loose }
-  nodes = even_out(loose, level - 1, stretch, rules)
-  if nodes.size > rules.limit {
-    pack(nodes, stretch, rules)
-  } else {
-    enclose(nodes, stretch, rules)
-  }
-}
-
 // How many levels of groups there are above the deepest item in the row.
 fn height<K, V>(nodes: [Node<K, V>]) -> Int {
   claim result == levels(nodes)
@@ -317,129 +187,4 @@ fn height<K, V>(nodes: [Node<K, V>]) -> Int {
   }
 
   tallest
-}
-
-// Puts a row of nodes into one level of groups, whose ranges divide `bounds` among them.
-fn pack<K: Ordered + Copy + Owned, V: Copy + Owned>(
-  take nodes: List<Node<K, V>>,
-  bounds: Range<K>,
-  rules: Rules<K>,
-) -> List<Node<K, V>> {
-  proved require all_follow(nodes, rules), nodes.size > rules.limit
-  proved require is_row(nodes, bounds), can_pack(nodes, rules.limit)
-  claim all_follow(result, rules)
-  claim preserves(old nodes, result, rules.limit)
-  claim is_row(result, bounds)
-  claim result.size < old nodes.size and levels(result) <= levels(old nodes) + 1
-
-  ratings = List.filled_by(nodes.size - 1, i => rate_gap(nodes[i], nodes[i + 1], rules.style))
-  proof row_can_be_cut(nodes, ratings, rules.limit)
-  places = cuts.choose(ratings, rules.limit)
-  var packed = List<Node<K, V>>(), piece = List<Node<K, V>>(), start = copy bounds.start, next = 1
-  spec row = Row { nodes, bounds, limit: rules.limit }
-  for at, node in take nodes {
-    invariant is_partway(row, Progress { at, done: packed, start, open: piece })
-    invariant all_follow(packed, rules) and all_follow(piece, rules)
-    invariant are_below(packed, levels(old nodes) + 2) and are_below(piece, levels(old nodes) + 1)
-    invariant 1 <= next < places.size and packed.size == next - 1 and at <= places[next]
-    invariant piece.size == at - places[next - 1]
-    invariant if at > 0 {
-      piece.size > 0 and identical(piece[piece.size - 1], (old nodes)[at - 1])
-    }
-
-    if at == places[next] {
-      spec now = Progress { at, done: packed, start, open: piece }
-      end = boundary(piece[piece.size - 1], node, rules.style)
-      enclosed = enclose(replace(edit piece, []), Range { start, end }, rules)
-      proof row_is_cut(row, now, enclosed, end)
-      packed.append(enclosed)
-      start = end
-      next += 1
-    }
-
-    proof row_goes_on(row, Progress { at, done: packed, start, open: piece })
-    piece.push(node)
-  }
-
-  spec last = Progress { at: row.nodes.size, done: packed, start, open: piece }
-  enclosed = enclose(piece, Range { start, end: bounds.end }, rules)
-  proof row_ends(row, last, enclosed)
-  packed.append(enclosed)
-  packed
-}
-
-// Makes a group of the nodes, unless there are fewer than two, when it would be a wasted click.
-fn enclose<K: Ordered + Copy + Owned, V: Copy + Owned>(
-  take nodes: List<Node<K, V>>,
-  range: Range<K>,
-  rules: Rules<K>,
-) -> List<Node<K, V>> {
-  require nodes.size <= rules.limit
-  claim preserves(old nodes, result, rules.limit)
-  claim if all_follow(old nodes, rules) { all_follow(result, rules) }
-  claim if is_row(old nodes, range) { is_row(result, range) }
-  claim result.size == min(old nodes.size, 1)
-  claim if old nodes.size >= 2 { is_group_of(old nodes, range, result) }
-  claim levels(result) <= levels(old nodes) + 1
-
-  if nodes.size < 2 { return nodes }
-  [:group(Group { label: rules.style.label(range), range, children: nodes })]
-}
-
-// Returns none between equal keys, which have to stay together.
-fn rate_gap<K: Ordered, V>(left: Node<K, V>, right: Node<K, V>, style: Style<K>) -> Int? {
-  proved require is_useful(left), is_useful(right)
-  claim if are_tied(left, right) { result is none }
-  claim if result is none and is_sound(left) and is_sound(right) and precedes(left, right) {
-    are_tied(left, right)
-  }
-
-  before = last_key(left)
-  after = first_key(right)
-  if before == after { none } else { style.rate(before, after) }
-}
-
-// Where a range that starts with `right` should start. Next to a group, that's at its edge.
-fn boundary<K: Ordered + Copy + Owned, V>(
-  left: Node<K, V>,
-  right: Node<K, V>,
-  style: Style<K>,
-) -> K {
-  proved require precedes(left, right), not are_tied(left, right)
-  claim ends_by(left, result) and starts_from(right, result)
-
-  match (left, right) {
-    (_, :group(after)) => after.range.start else panic("only a first group has an open start")
-    (:group(before), _) => before.range.end else panic("only a last group has an open end")
-    (:item(before), :item(after)) => {
-      // A style is asked only about two keys in rising order, so a bad boundary is its own fault.
-      prove before.key < after.key
-      key = style.boundary(before.key, after.key)
-      if before.key < key <= after.key and not has_nan(key) { key } else { bad_boundary() }
-    }
-  }
-}
-
-fn bad_boundary() -> never {
-  panic("a style's boundary must be above the first key, and not above the second")
-}
-
-fn first_key<K: Ordered, V>(node: Node<K, V>) -> read K {
-  proved require is_useful(node)
-  claim if node is :item(_) or is_sound(node) { may_have(node, result) }
-
-  match node {
-    :item(item) => item.key
-    :group(inserted) => first_key(inserted.children[0])
-  }
-}
-
-fn last_key<K: Ordered, V>(node: Node<K, V>) -> read K {
-  proved require is_useful(node)
-  claim if node is :item(_) or is_sound(node) { may_have(node, result) }
-
-  match node {
-    :item(item) => item.key
-    :group(inserted) => last_key(inserted.children[inserted.children.size - 1])
-  }
 }

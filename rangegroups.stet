@@ -4,8 +4,10 @@
 pub module
 
 part arrange
+part pack
 part predecessors
 part rules
+part settle
 part stability
 part proofs/folders
 part proofs/lemmas
