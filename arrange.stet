@@ -9,6 +9,9 @@ part of rangegroups
 
 data Rules<K> { limit: Limit, style: Style<K> }
 
+// A group with this many children is neither too sparse nor too full.
+fn Rules.is_healthy(self, size: Int) -> Bool { cuts.min_size(@limit) <= size <= @limit }
+
 // Groups the children of one of the user's nodes.
 fn arrange<K: Ordered + Copy + Owned, V: Copy + Owned>(
   trees: [Tree<K, V>],
@@ -38,9 +41,7 @@ fn arrange<K: Ordered + Copy + Owned, V: Copy + Owned>(
     decreases levels(nodes)
 
     proof holds_every_tree(trees, only.children, only.range)
-    children = replace(edit only.children, [])
-    (origins, level) = (List.filled(children.size, 0), height(children))
-    nodes = settle(children, origins, level, everything, rules)
+    nodes = merge_sparse(replace(edit only.children, []), everything, rules)
   }
 
   while nodes.size > rules.limit {
@@ -72,51 +73,12 @@ fn refill<K: Ordered + Copy + Owned, V: Copy + Owned>(
   claim keeps_all_groups(trees, previous, result, rules.limit)
   claim has_due_size(trees, previous, result, rules.limit)
   claim keeps_folders(trees, previous, members(result), rules.limit)
-  decreases (weight(trees), 1, levels(previous))
+  decreases (weight(trees), 1, 2 * levels(previous) + 1)
 
-  min_size = cuts.min_size(rules.limit)
-  var nodes = List<Node<K, V>>(), origins = List<Int>(), done = 0
-  spec task = Refill { trees, previous, bounds, limit: rules.limit }
-  for at, node in previous {
-    invariant 0 <= done <= trees.size and is_refilled(task, Filled { at, done, nodes })
-    invariant origins.size == nodes.size
-      and every origin in origins { 0 <= origin <= levels(previous) }
-    invariant if is_steady(previous, trees, rules.limit) {
-      every origin in origins { origin == 0 }
-    }
-
-    spec now = Filled { at, done, nodes }
-    proof refill_skips_item(task, now)
-    :group(known) = node else continue
-    start = if known.range.start is some(key) { count_below(trees, key) } else { 0 }
-    end = if known.range.end is some(key) { count_below(trees, key) } else { trees.size }
-    spec span = Span { known, start, end }
-    proof span_is_next(task, now, span)
-    proof slices_weigh_less(trees, done, start, end)
-    between = to_items(trees[done..start], previous, rules)
-    children = refill(trees[start..end], known.children, known.range, min_size, rules)
-    spec refilled = children
-    is_kept = min_size <= children.size <= rules.limit
-    placed = if is_kept { enclose(children, known.range, rules) } else { children }
-    proof refill_takes_group(task, now, span, between, refilled, placed)
-
-    // A group also stays if its children have all merged into one, which then has its range.
-    has_stayed = is_kept or is_healthy_group(placed, known.range, min_size)
-    origins.grow_by(between.size, 0)
-    origins.grow_by(placed.size, if has_stayed { 0 } else { height(previous[at..at + 1]) })
-    nodes.append(between)
-    nodes.append(placed)
-    done = end
-  }
-
-  spec last = Filled { at: previous.size, done, nodes }
-  rest = to_items(trees[done..], previous, rules)
-  proof refill_ends(task, last, rest)
-  origins.grow_by(rest.size, 0)
-  nodes.append(rest)
-  proof ties_carry_over(trees, rules.limit)
   level = height(previous)
-  settled = settle(nodes, origins, level, bounds, rules)
+  if level == 0 { return to_items(trees, previous, rules) }
+  proof ties_carry_over(trees, rules.limit)
+  settled = settle(place(trees, previous, bounds, rules), level, bounds, rules)
 
   // Depth counts only in a row that has to change anyway. Putting its shallow neighbors under one
   // group adds no level, and may make room.
@@ -127,9 +89,100 @@ fn refill<K: Ordered + Copy + Owned, V: Copy + Owned>(
   }
 }
 
-fn is_healthy_group<K: Ordered, V>(nodes: [Node<K, V>], range: Range<K>, min_size: Int) -> Bool {
-  [:group(only)] = nodes else return false
-  only.range == range and only.children.size >= min_size
+// Refills each previous group of a row with the trees in its range, and leaves the others loose.
+fn place<K: Ordered + Copy + Owned, V: Copy + Owned>(
+  trees: [Tree<K, V>],
+  previous: [Node<K, V>],
+  bounds: Range<K>,
+  rules: Rules<K>,
+) -> List<Fate<K, V>> {
+  proved require are_sorted(trees), nests(previous, bounds), trees.all(tree => bounds.has(tree.key))
+  proved require ties_fit(trees, rules.limit)
+  claim all_follow(nodes_of(result), rules)
+  claim identical(without_groups(nodes_of(result)), shapes_of(trees))
+  claim is_row(nodes_of(result), bounds)
+  claim keeps_all_groups(trees, previous, nodes_of(result), rules.limit)
+  claim keeps_folders(trees, previous, members(nodes_of(result)), rules.limit)
+  claim are_justified(result, levels(previous), rules.limit)
+  claim if is_steady(previous, trees, rules.limit) {
+    nodes_of(result).size == previous.size and all_stay(result)
+  }
+
+  decreases (weight(trees), 1, 2 * levels(previous))
+
+  var fates = List<Fate<K, V>>(), done = 0
+  fates.reserve(previous.size)
+  spec task = Refill { trees, previous, bounds, limit: rules.limit }
+  for at, node in previous {
+    invariant 0 <= done <= trees.size
+      and is_refilled(task, Filled { at, done, nodes: nodes_of(fates) })
+    invariant all_follow(nodes_of(fates), rules)
+      and are_justified(fates, levels(previous), rules.limit)
+    invariant if is_steady(previous, trees, rules.limit) { all_stay(fates) }
+
+    spec now = Filled { at, done, nodes: nodes_of(fates) }
+    proof refill_skips_item(task, now)
+    :group(known) = node else continue
+    start = if known.range.start is some(key) { count_below(trees, key) } else { 0 }
+    end = if known.range.end is some(key) { count_below(trees, key) } else { trees.size }
+    spec span = Span { known, start, end }
+    proof span_is_next(task, now, span)
+    proof slices_weigh_less(trees, done, start, end)
+    between = all_loose(to_items(trees[done..start], previous, rules))
+    children =
+      refill(trees[start..end], known.children, known.range, cuts.min_size(rules.limit), rules)
+    spec refilled = children
+    fate = judge(known, children, rules)
+    proof refill_takes_group(task, now, span, nodes_of(between), refilled, part_of(fate))
+    fates.append(between)
+    fates.push(fate)
+    done = end
+  }
+
+  spec last = Filled { at: previous.size, done, nodes: nodes_of(fates) }
+  rest = all_loose(to_items(trees[done..], previous, rules))
+  proof refill_ends(task, last, nodes_of(rest))
+  fates.append(rest)
+  fates
+}
+
+// A previous group stays if it now has a healthy number of children. Otherwise they're let out.
+fn judge<K: Ordered + Copy + Owned, V: Copy + Owned>(
+  known: Group<K, V>,
+  take children: List<Node<K, V>>,
+  rules: Rules<K>,
+) -> Fate<K, V> {
+  proved require all_follow(children, rules)
+  claim all_follow(part_of(result), rules)
+  claim is_placed(old children, known.range, part_of(result), rules.limit)
+  claim result is :stays(_) or (result is :let_out(_, former) and former == levels(known.children))
+  claim if is_healthy_size((old children).size, rules.limit) { result is :stays(_) }
+
+  if rules.is_healthy(children.size) { return :stays(labeled(children, known.range, rules.style)) }
+
+  // If the children have all merged into one that has the group's range, that one takes its place.
+  if children.size == 1
+      and children[0] is :group(only)
+      and only.range == known.range
+      and rules.is_healthy(only.children.size) {
+    return fate_by_size(children.remove(0), rules.limit)
+  }
+
+  :let_out(children, height(known.children))
+}
+
+fn all_loose<K: Owned, V: Owned>(take nodes: List<Node<K, V>>) -> List<Fate<K, V>> {
+  claim identical(nodes_of(result), old nodes) and every fate in result { fate is :loose(_) }
+
+  var fates = List<Fate<K, V>>()
+  fates.reserve(nodes.size)
+  for at, node in take nodes {
+    invariant identical(nodes_of(fates), (old nodes)[..at])
+
+    fates.push(:loose(node))
+  }
+
+  fates
 }
 
 fn count_below<K: Ordered, V>(trees: [Tree<K, V>], key: K) -> Int {
@@ -156,6 +209,7 @@ fn to_items<K: Ordered + Copy + Owned, V: Copy + Owned>(
 
   earlier = predecessors(trees, previous)
   var nodes = List<Node<K, V>>()
+  nodes.reserve(trees.size)
   for at, tree in trees {
     invariant members(nodes).size == at and every done, item in members(nodes) {
       keeps_folder(trees, done, previous, item, rules.limit)

@@ -66,7 +66,15 @@ fn enclose<K: Ordered + Copy + Owned, V: Copy + Owned>(
   claim levels(result) <= levels(old nodes) + 1
 
   if nodes.size < 2 { return nodes }
-  [:group(Group { label: rules.style.label(range), range, children: nodes })]
+  [:group(labeled(nodes, range, rules.style))]
+}
+
+fn labeled<K: Copy + Owned, V: Owned>(
+  take children: List<Node<K, V>>,
+  range: Range<K>,
+  style: Style<K>,
+) -> Group<K, V> {
+  Group { label: style.label(range), range, children }
 }
 
 // Returns none between equal keys, which have to stay together.

@@ -9,12 +9,14 @@ part predecessors
 part rules
 part settle
 part stability
+part proofs/fates
 part proofs/folders
 part proofs/lemmas
 part proofs/refill
 part proofs/rows
 part proofs/ties
 
+import hint
 import json { Json }
 import ./cuts
 import ./namesakes

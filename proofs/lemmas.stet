@@ -75,13 +75,6 @@ spec fn are_below<K, V>(nodes: [Node<K, V>], level: Int) -> Bool {
   every node in nodes { levels_of(node) < level }
 }
 
-// No node is above this level, and those that were let out of a group came from one at this level.
-spec fn are_level<K, V>(nodes: [Node<K, V>], origins: [Int], level: Int) -> Bool {
-  origins.size == nodes.size and every at, node in nodes {
-    if origins[at] == 0 { levels_of(node) <= level } else { levels_of(node) < level == origins[at] }
-  }
-}
-
 // How many of the user's nodes there are, which is what the recursion runs out of.
 spec fn weight<K, V>(trees: [Tree<K, V>]) -> Int {
   claim result >= 0

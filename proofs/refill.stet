@@ -1,4 +1,4 @@
-// The steps of `refill` and `arrange`.
+// The steps of `arrange`, `refill` and `place`.
 
 part of rangegroups
 
@@ -11,13 +11,6 @@ spec fn keeps_all_groups<K: Ordered, V>(
   opaque
   every range: Range<K> {
     if has_healthy(previous, range, trees, limit) { has_group(nodes, range, limit) }
-  }
-}
-
-// Every node is a group that isn't too sparse.
-spec fn are_healthy<K, V>(nodes: [Node<K, V>], limit: Int) -> Bool {
-  every node in nodes {
-    node is :group(inserted) and not is_sparse(inserted.children.size, limit)
   }
 }
 
@@ -73,9 +66,7 @@ spec fn is_refilled<K: Ordered, V>(task: Refill<K, V>, now: Filled<K, V>) -> Boo
     and keeps_all_groups(task.trees, task.previous[..now.at], now.nodes, task.limit)
     and keeps_folders(task.trees[..now.done], task.previous, members(now.nodes), task.limit)
     and (if levels(task.previous) == 0 { now.nodes.is_empty() and now.done == 0 })
-    and if is_steady(task.previous, task.trees, task.limit) {
-      now.nodes.size == now.at and are_healthy(now.nodes, task.limit)
-    }
+    and if is_steady(task.previous, task.trees, task.limit) { now.nodes.size == now.at }
 }
 
 // The two positions divide the trees and the previous groups at the same key.
@@ -247,7 +238,7 @@ proof fn refill_takes_group<K: Ordered, V>(
 
   claim is_refilled(task, Filled { at: now.at + 1, done: span.end, nodes })
   claim if is_steady(task.previous, task.trees, task.limit) {
-    is_healthy_size(children.size, task.limit)
+    between.is_empty() and is_healthy_size(children.size, task.limit)
   }
 
   prove identical(without_groups(nodes), shapes_of(task.trees[..span.end]))
@@ -292,7 +283,9 @@ proof fn refill_ends<K: Ordered, V>(task: Refill<K, V>, now: Filled<K, V>, rest:
   claim is_row(nodes, task.bounds), identical(without_groups(nodes), shapes_of(task.trees))
   claim keeps_all_groups(task.trees, task.previous, nodes, task.limit)
   claim has_due_size(task.trees, task.previous, nodes, task.limit)
-  claim if is_steady(task.previous, task.trees, task.limit) { are_healthy(nodes, task.limit) }
+  claim if is_steady(task.previous, task.trees, task.limit) {
+    rest.is_empty() and nodes.size == task.previous.size
+  }
 
   items_follow(task, now, task.trees.size, rest)
   if now.done < task.trees.size {

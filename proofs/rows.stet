@@ -163,6 +163,15 @@ proof fn row_goes_on<K: Ordered, V>(row: Row<K, V>, now: Progress<K, V>) {
   }
 }
 
+// Any number of the next nodes can join the open ones.
+proof fn row_takes_nodes<K: Ordered, V>(row: Row<K, V>, now: Progress<K, V>, next: [Node<K, V>]) {
+  require is_partway(row, now), 0 <= now.at, now.at + next.size <= row.nodes.size
+  require identical(row.nodes[now.at..now.at + next.size], next)
+  claim is_partway(row, Progress<K, V> { ..now, at: now.at + next.size, open: now.open + next })
+
+  prove identical(row.nodes[now.at..], next + row.nodes[now.at + next.size..])
+}
+
 proof fn row_keeps_group<K: Ordered, V>(row: Row<K, V>, now: Progress<K, V>, made: [Node<K, V>]) {
   require is_partway(row, now), 0 <= now.at < row.nodes.size
   require preserves(now.open, made, row.limit), made.is_empty() or not now.open.is_empty()
