@@ -14,12 +14,19 @@ spec fn is_only<K: Ordered>(lists: [List<K>], at: Int, keys: [K]) -> Bool {
   0 <= at < lists.size and every i, other in lists { identical(other, keys) == (i == at) }
 }
 
-// For each sibling, the position in `before` of the one that it was, or past the end if none.
+// One of the siblings that there were before. It's taken if a present one is surely the same.
+data Earlier<K> { keys: [K], is_taken: Bool }
+
+// For each sibling, the position in `before` of the one that it was, if any. Those that are surely
+// the same are paired first, and the others are guessed from among the rest.
 pub fn pair_up<K: Ordered + Copy + Owned>(
   take now: List<List<K>>,
   take before: List<List<K>>,
-) -> List<Int> {
+) -> List<Int?> {
   claim result.size == (old now).size
+  claim every found in result {
+    if found is some(was) { 0 <= was < (old before).size }
+  }
 
   // A sibling is always taken for the one that it's the same as, and no other sibling is.
   claim every at in 0..result.size, was in 0..(old before).size {
@@ -42,22 +49,22 @@ pub fn pair_up<K: Ordered + Copy + Owned>(
     result[0] == 0 or any other in 0..result.size { are_same(old now, other, old before, 0) }
   }
 
-  // An earlier sibling is taken if it and its heir are each the other's only match.
+  // Two siblings are surely the same if each is the other's only match.
   (sources, heirs) = (only_matches(now, before), only_matches(before, now))
-  is_taken = heirs.map(heir => heir is some(at) and sources[at] is not none)
 
-  // The rest are guessed, and none of them should seem like one that's taken.
-  for was, edit keys in before {
-    if is_taken[was] { keys.clear() }
-  }
+  // A guess goes by which keys a sibling has, and not by how often.
+  for edit keys in now { keys.dedup() }
+  for edit keys in before { keys.dedup() }
+  earlier = List.filled_by(before.size, was => Earlier {
+    keys: before[was],
+    is_taken: heirs[was] is some(at) and sources[at] is not none,
+  })
 
-  guesses = guess(now, before)
-  List.filled_by(guesses.size, at => if sources[at] is some(was) and is_taken[was] {
-    was
-  } else if is_taken.get(guesses[at]) == true {
-    is_taken.size
+  holders = holders_of(earlier)
+  List.filled_by(now.size, at => if sources[at] is some(was) and earlier[was].is_taken {
+    some(was)
   } else {
-    guesses[at]
+    guess(now[at], at, now.size == before.size, earlier, holders)
   })
 }
 
@@ -105,51 +112,55 @@ fn only_match<K: Ordered>(keys: [K], others: [List<K>], order: [Int]) -> Int? {
   if end == first + 1 { order[first] } else { none }
 }
 
-// For each sibling, the position in `before` of the one that's most like it. If none is much like
-// it, that's its own position, which may be past the end.
-fn guess<K: Ordered + Copy + Owned>(
-  take now: List<List<K>>,
-  take before: List<List<K>>,
-) -> List<Int> {
-  claim result.size == (old now).size
-  claim every at, was in result { was == at or 0 <= was < (old before).size }
-
-  // While their number is the same, one with the keys that its position had stays there.
-  claim every at, keys in old now {
-    if (old now).size == (old before).size
-        and keys.is_sorted()
-        and identical(keys, (old before)[at]) {
-      keys.is_empty() or result[at] == at
-    }
+// Guesses which earlier sibling the one at `at` was, among those that aren't taken. If none is much
+// like it, that's the one that had its position.
+fn guess<K: Ordered>(
+  keys: [K],
+  at: Size,
+  has_same_number: Bool,
+  earlier: [Earlier<K>],
+  holders: [(K, Int)],
+) -> Int? {
+  proved require every pair in holders { is_free(earlier, pair.1) }
+  claim if result is some(was) { is_free(earlier, was) }
+  claim if is_free(earlier, at) { result is not none }
+  claim if has_same_number
+      and is_free(earlier, at)
+      and keys.is_sorted()
+      and identical(keys, earlier[at].keys) {
+    keys.is_empty() or result == at
   }
 
-  for edit keys in now { keys.dedup() }
-  for edit keys in before { keys.dedup() }
-  holders = holders_of(before)
-  var positions = List<Int>()
-  for at, keys in now {
-    // Two folders can have much the same children. So one that's like the folder that had its
-    // position is taken for another only if their number has changed, and that one is a close
-    // match.
-    is_like_own = at < before.size and overlap(keys, before[at]).is_most()
-    if is_like_own and now.size == before.size {
-      positions.push(at)
-    } else {
-      positions.push(most_like(keys, at, if is_like_own { 0.5 } else { 0.0 }, before, holders))
-    }
-  }
+  if not is_free(earlier, at) { return most_like(keys, at, :any_match, earlier, holders) }
 
-  positions
+  // Two folders can have much the same children. So one that's like the folder that had its
+  // position is taken for another only if their number has changed, and that one is a close match.
+  is_like_own = overlap(keys, earlier[at].keys).is_most()
+  if is_like_own and has_same_number { return at }
+  most_like(keys, at, if is_like_own { :close_match } else { :any_match }, earlier, holders) else at
 }
 
-// Each key with the position of a list that has it, in order.
-fn holders_of<K: Ordered + Copy + Owned>(lists: [List<K>]) -> List<(K, Int)> {
-  claim every pair in result { 0 <= pair.1 < lists.size }
+fn is_free<K>(earlier: [Earlier<K>], was: Int) -> Bool {
+  earlier.get(was) is some(sibling) and not sibling.is_taken
+}
+
+// Each key with the position of an earlier sibling that has it and isn't taken, in order.
+fn holders_of<K: Ordered + Copy + Owned>(earlier: [Earlier<K>]) -> List<(K, Int)> {
+  claim every pair in result { is_free(earlier, pair.1) }
 
   var holders = List<(K, Int)>()
-  for at, keys in lists { holders.append(keys.map(key => (key, at))) }
+  for was, sibling in earlier {
+    if not sibling.is_taken { holders.append(sibling.keys.map(key => (key, was))) }
+  }
 
   holders.sorted()
+}
+
+// How alike two siblings have to be. They have most of the smaller one's keys in common, and over
+// this fraction of all their keys.
+table Likeness | fraction: F64 {
+  any_match    | 0.0
+  close_match  | 0.5
 }
 
 // How many keys two lists share, and how many each has.
@@ -173,22 +184,22 @@ fn is_among<K: Ordered>(key: K, keys: [K]) -> Bool {
   keys.get(keys.partition_point(other => other < key)) == key
 }
 
-// The search goes through the holders of `before`, so that a list which shares no key costs
+// The search goes through the holders of each key, so that a sibling which shares none costs
 // nothing. Of those that are equally alike, the nearest to `at` is chosen. Any but the one at `at`
-// has to share more than the fraction `least`.
+// has to have the likeness that's needed.
 fn most_like<K: Ordered>(
   keys: [K],
   at: Int,
-  least: F64,
-  before: [List<K>],
+  needed: Likeness,
+  earlier: [Earlier<K>],
   holders: [(K, Int)],
-) -> Int {
-  proved require every pair in holders { 0 <= pair.1 < before.size }
-  claim result == at or 0 <= result < before.size
+) -> Int? {
+  proved require every pair in holders { is_free(earlier, pair.1) }
+  claim if result is some(was) { is_free(earlier, was) }
 
   var counts = Map<Int, Int>()
   for key in keys {
-    invariant every holder, _ in counts { 0 <= holder < before.size }
+    invariant every holder, _ in counts { is_free(earlier, holder) }
 
     for (held, holder) in holders[holders.partition_point(pair => pair.0 < key)..] {
       if held != key { break }
@@ -198,13 +209,13 @@ fn most_like<K: Ordered>(
 
   var scores = List<(F64, Int, Int)>()
   for holder, shared in counts {
-    invariant every score in scores { 0 <= score.2 < before.size }
+    invariant every score in scores { is_free(earlier, score.2) }
 
-    common = Overlap { shared, size: keys.size, other_size: before[holder].size }
-    if holder == at or (common.is_most() and common.fraction() > least) {
+    common = Overlap { shared, size: keys.size, other_size: earlier[holder].keys.size }
+    if holder == at or (common.is_most() and common.fraction() > needed.fraction) {
       scores.push((-common.fraction(), (holder - at).abs(), holder))
     }
   }
 
-  scores.min()?.2 else at
+  scores.min()?.2
 }

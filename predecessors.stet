@@ -36,16 +36,26 @@ fn predecessors<K: Ordered + Copy + Owned, V>(
       continue
     }
 
-    for at in pair_up(run, known) { found.push(known.get(at)) }
+    for position in earlier_positions(run, known) {
+      found.push(if position is some(was) { known[was] } else { none })
+    }
   }
 
   found
 }
 
-// For each tree of a run with one key, the position among the known items of the one that it was.
-fn pair_up<K: Ordered + Copy + Owned, V>(run: [Tree<K, V>], known: [read Item<K, V>]) -> List<Int> {
+// For each tree of a run with one key, the position among the known items of the one that it was,
+// if any.
+fn earlier_positions<K: Ordered + Copy + Owned, V>(
+  run: [Tree<K, V>],
+  known: [read Item<K, V>],
+) -> List<Int?> {
   proved require every tree in run { are_sorted(tree.children) }
   claim result.size == run.size
+  claim every position in result {
+    if position is some(was) { 0 <= was < known.size }
+  }
+
   claim every at, tree in run {
     if sure_position(run, at, known) is some(was) { tree.children.is_empty() or result[at] == was }
   }
