@@ -8,14 +8,12 @@ part cuts/plan
 part cuts/recut
 part cuts/save_level
 part cuts/search
+part cuts/sizes
 part proofs/pieces
 part proofs/queue
 
 // With a limit of 1, no amount of grouping would make a row shorter.
 pub type Limit = Int where it >= 2
-
-// A group with fewer children than this is too sparse.
-pub fn min_size(limit: Limit) -> Int { max(2, limit.ceil_div(4)) }
 
 // There's a gap that can be cut among any `limit` gaps in a row.
 pub spec fn can_cut(ratings: [Int?], limit: Int) -> Bool {
@@ -63,6 +61,9 @@ pub fn choose(ratings: [Int?], limit: Limit) -> List<Int> {
   }
 
   cuts = cheapest_within(ratings, prices, plan.max_pieces)
-  is_level_saved = cuts.size - 1 <= plan.max_pieces
-  recut_row(cuts, ratings, limit, if is_level_saved { plan.max_pieces } else { ratings.size })
+
+  // Cutting again mustn't add a level. If equal keys have forced one already, the pieces only have
+  // to be fewer than the children.
+  is_within_plan = cuts.size - 1 <= plan.max_pieces
+  recut_row(cuts, ratings, limit, if is_within_plan { plan.max_pieces } else { size - 1 })
 }

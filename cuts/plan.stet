@@ -5,20 +5,21 @@ part of cuts
 // How many pieces to aim for, and how many there can be before they need an extra level above them.
 data Plan { pieces: Int, max_pieces: Int }
 
-// Plans for as few levels as hold the row with groups three quarters full, which leaves them room
-// to grow. The levels share the load equally, as far as that leaves groups half full.
+// Plans for as few levels as hold the row with groups of the highest good size. The levels share
+// the load equally, as far as that leaves groups a good size.
 fn plan_for(size: Int, limit: Limit) -> Plan {
   proved require limit < size <= 1 << 57
   claim 2 <= result.pieces <= size and 2 <= result.max_pieces < size
 
-  roomy = limit - limit / 4
+  good = good_sizes(limit)
+  roomy = good.high()
   var levels = 2, max_pieces: Int = limit
   while max_pieces < size.ceil_div(roomy) {
     levels += 1
     max_pieces *= roomy
   }
 
-  var share = limit.ceil_div(2)
+  var share = good.low()
   while share < roomy and share.checked_pow(levels) is some(held) and held < size { share += 1 }
   Plan { pieces: max(size / share, size.ceil_div(roomy)), max_pieces }
 }

@@ -5,25 +5,26 @@
 
 part of cuts
 
-// What a poor cut costs in a stretch that's cut again. It's more than any piece of a good size
-// costs.
+// What a poor cut costs in a stretch that's cut again, where a better one is free. It's more than
+// any piece of a good size costs.
 const poor_cut_points = 10
 
 // A cut that's better than all those after it so far, and its position among the cuts.
 data Peak { index: Int, rating: Int }
 
 // Tries each stretch whose cuts are all poorer than its two ends, from the inside out. The row's
-// own ends count as its best break.
+// own ends count as its best break. It never gets more than `max_pieces`.
 fn recut_row(cuts: [Int], ratings: [Int?], limit: Limit, max_pieces: Int) -> List<Int> {
   proved require are_cuts(cuts, ratings, limit), limit <= ratings.size
   proved require cuts.size - 1 <= max_pieces <= ratings.size
   claim are_cuts(result, ratings, limit)
 
   best = ratings.filter_map(rating => rating).max() else return cuts
-  var kept: List<Int> = [0], peaks = List<Peak>()
+  var kept: List<Int> = [0], peaks = List<Peak>(), spare_pieces = max_pieces - (cuts.size - 1)
   for at in 1..cuts.size {
     invariant kept.size >= 1 and kept[0] == 0 and kept[kept.size - 1] == cuts[at - 1]
-    invariant are_pieces(kept, ratings, limit) and kept.size + cuts.size - at - 1 <= max_pieces
+    invariant are_pieces(kept, ratings, limit) and 0 <= spare_pieces <= max_pieces
+    invariant (kept.size - 1) + cuts[at..].size + spare_pieces == max_pieces
     invariant every peak in peaks { 0 < peak.index < kept.size }
     invariant every i in 0..peaks.size, j in i + 1..peaks.size { peaks[i].index < peaks[j].index }
 
@@ -31,17 +32,19 @@ fn recut_row(cuts: [Int], ratings: [Int?], limit: Limit, max_pieces: Int) -> Lis
     rating = if ratings.get(cuts[at] - 1) is some(some(points)) { points } else { best }
     while peaks.last() is some(inner) and inner.rating <= rating {
       invariant kept.size >= 2 and kept[0] == 0 and kept[kept.size - 1] == cuts[at]
-      invariant are_pieces(kept, ratings, limit) and kept.size + cuts.size - at - 2 <= max_pieces
+      invariant are_pieces(kept, ratings, limit) and 0 <= spare_pieces <= max_pieces
+      invariant (kept.size - 1) + cuts[at + 1..].size + spare_pieces == max_pieces
       invariant every peak in peaks { 0 < peak.index < kept.size - 1 }
       decreases peaks.size
 
       _ = peaks.pop()
       if inner.rating == rating { break }
       start = peaks.last()?.index else 0
-      better = recut(kept[start..], inner.rating, ratings, limit) else continue
-
-      // More pieces mustn't add a level. Those after this stretch are still to come.
-      if start + better.size + cuts.size - at - 2 <= max_pieces {
+      stretch = kept[start..]
+      better = recut(stretch, inner.rating, ratings, limit) else continue
+      added_pieces = better.size - stretch.size
+      if added_pieces <= spare_pieces {
+        spare_pieces -= added_pieces
         kept.truncate(start)
         kept.append(better)
       }
@@ -69,12 +72,10 @@ fn recut(stretch: [Int], poor: Int, ratings: [Int?], limit: Limit) -> List<Int>?
   for allows_poor in [false, true] {
     gaps = open_gaps(ratings[start..end - 1], poor, allows_poor, limit) else continue
     before = misfit(stretch, limit)
-    if before == (0, 0) { return none }
-
-    // The target is in the middle of the good sizes.
-    prices = Prices { limit, target: (5 * limit + 4) / 8, per_cut: poor_cut_points }
+    if before == Misfit {} { return none }
+    prices = Prices { limit, target: good_sizes(limit).middle(), per_cut: 0 }
     cuts = cheapest(gaps, prices).map(cut => start + cut)
-    is_more_natural = naturalness(cuts, ratings) > naturalness(stretch, ratings)
+    is_more_natural = naturalness(cuts, ratings).is_above(naturalness(stretch, ratings))
     if is_more_natural and misfit(cuts, limit) < before { return cuts }
   }
 
@@ -95,7 +96,7 @@ fn open_gaps(ratings: [Int?], poor: Int, allows_poor: Bool, limit: Limit) -> Lis
     invariant closed == at or (closed < at and gaps[at - closed - 1] is not none)
 
     if rating is some(points) and (points > poor or (allows_poor and points == poor)) {
-      gaps.push(if points > poor { poor_cut_points } else { 0 })
+      gaps.push(if points > poor { 0 } else { -poor_cut_points })
       closed = 0
     } else {
       gaps.push(none)
@@ -107,25 +108,17 @@ fn open_gaps(ratings: [Int?], poor: Int, allows_poor: Bool, limit: Limit) -> Lis
   gaps
 }
 
-// How many children the pieces lack, and then how far they are from half to three quarters full, in
-// quarters of a child.
-fn misfit(cuts: [Int], limit: Limit) -> (i128, i128) {
-  var lacking: i128 = 0, distance: i128 = 0
-  for at in 1..cuts.size {
-    size = i128(cuts[at]) - i128(cuts[at - 1])
-    lacking += max(0, i128(min_size(limit)) - size)
-    distance += max(0, max(2 * i128(limit) - 4 * size, 4 * size - 3 * i128(limit)))
-  }
+// The rating of the poorest cut between a stretch's two ends, and how many are as poor.
+data Naturalness { poorest: Int, count: Int }
 
-  (lacking, distance)
+fn Naturalness.is_above(self, other: Naturalness) -> Bool {
+  @poorest > other.poorest or (@poorest == other.poorest and @count < other.count)
 }
 
-// Cuts are more natural if the poorest of those between their ends is better, or if fewer are as
-// poor.
-fn naturalness(cuts: [Int], ratings: [Int?]) -> (Int, Int) {
+fn naturalness(cuts: [Int], ratings: [Int?]) -> Naturalness {
   proved require cuts.size >= 2 and every cut in cuts[1..cuts.size - 1] { 0 < cut <= ratings.size }
 
   rated = cuts[1..cuts.size - 1].filter_map(cut => ratings[cut - 1])
   poorest = rated.min() else Int.max_value()
-  (poorest, -rated.count(rating => rating == poorest))
+  Naturalness { poorest, count: rated.count(rating => rating == poorest) }
 }
