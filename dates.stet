@@ -1,4 +1,4 @@
-// A style for dated items, with labels such as "2024" and "Mar 2026 to Jun 2026".
+// The plain style for dated items, with labels such as "2024" and "Mar 2026 to Jun 2026".
 
 pub module
 
@@ -6,6 +6,7 @@ import json { Json }
 import time { Date }
 import ./names
 import ./rangegroups { Range, Style }
+import ./wording
 
 // The name orders the items of one day, and lets a crowded day be split. It can be a time such as
 // "14:05", a file's name, or empty.
@@ -57,14 +58,12 @@ internal fn label_with(range: Range<Dated>, label_names: pure fn(Range<Text>) ->
       .min_by(unit => unit.points)
     else :year
   first = range.start.map(key => key_text(key, period))
-  end = range.end else return if first is some(start) { "{start} onward" } else { "All" }
+  end = range.end else return wording.phrase(first, :open)
   last_day = if end.name.is_empty() { end.date.plus_days(-1) } else { none }
-  match (first, last_day.map(date => date_text(date, period))) {
-    (none, none) => "Before {key_text(end, period)}"
-    (none, some(last)) => "Up to {last}"
-    (some(start), none) => "{start} to before {key_text(end, period)}"
-    (some(start), some(last)) => if start == last { start } else { "{start} to {last}" }
-  }
+  last = last_day.map(date => date_text(date, period))
+    else return wording.phrase(first, :before, key_text(end, period))
+
+  if first == last { last } else { wording.phrase(first, :through, last) }
 }
 
 // Labels a range that has only some of one day's names, as in "3 Mar 2026: A to F".
@@ -92,7 +91,7 @@ fn period_starting(key: Dated) -> Period {
 
 fn key_text(key: Dated, period: Period) -> Text {
   date = date_text(key.date, period)
-  if key.name.is_empty() { date } else { "{date} ({names.visible(key.name)})" }
+  if key.name.is_empty() { date } else { "{date} ({wording.write(key.name).text})" }
 }
 
 fn date_text(date: Date, period: Period) -> Text {

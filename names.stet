@@ -1,16 +1,14 @@
-// A style for text keys, with labels such as "Ma to Me".
+// The plain style for names, or other text keys, with labels such as "Ma to Me".
 
 pub module
 
 import text_search
 import unicode
 import ./rangegroups { Range, Style }
+import ./wording
 
 // A label that's one character shorter is worth this many points.
 internal const points_per_char = 50
-
-// The words that labels put around names. They have "of" only after "end".
-const label_words: List<Text> = ["to", "up", "before", "end", "onward"]
 
 // Breaks where names differ soonest. It works for any texts that are sorted by `<`.
 pub fn style() -> Style<Text> { Style { rate, boundary, label } }
@@ -60,63 +58,7 @@ internal fn shared_bytes(before: Str, after: Str) -> Int {
   shared
 }
 
-fn label(range: Range<Text>) -> Text { label_with(range, last_prefix, (_, last) => last) }
-
-// A label's last part stands for all the keys that start with it, so "Ma to Me" has "Mexico".
-// `last_before` gives that part for a range's end, if there's one that a reader would understand.
-// `shorten` takes both parts of "this to that", if neither is quoted, and gives what to write for
-// the second.
-internal fn label_with(
-  range: Range<Text>,
-  last_before: pure fn(Str) -> Text?,
-  shorten: pure fn(Str, Str) -> Text,
-) -> Text {
-  end = range.end else {
-    return if range.start is some(start) { "{visible(start)} onward" } else { "All" }
-  }
-
-  match (range.start, last_before(end)) {
-    (none, none) => "Before {visible(end)}"
-    (none, some(last)) => "Up to {visible(last)}"
-    (some(start), none) => "{visible(start)} to before {visible(end)}"
-    (some(start), some(last)) if start == last => visible(last)
-    (some(start), some(last)) if start.starts_with(last) =>
-      "{visible(start)} to end of {visible(last)}"
-    (some(start), some(last)) if needs_quotes(start) or needs_quotes(last) =>
-      "{visible(start)} to {visible(last)}"
-    (some(start), some(last)) => "{visible(start)} to {visible(shorten(start, last))}"
-  }
-}
-
-// Writes a name as a label shows it. It marks a blank at either end, where a reader would miss it.
-// Otherwise "Ann" would be in a group that seems to be called "Before Ann". It marks the name's own
-// quotes too, so that those in a label are always the label's.
-internal fn visible(name: Str) -> Text {
-  chars = name.char_list()
-  var text = ""
-  for at, char in chars {
-    is_at_end = at == 0 or at == chars.size - 1
-    if not (char is '“' | '”' or (is_at_end and is_blank(char))) {
-      text.push_char(char)
-    } else if char == ' ' {
-      text.add("␣")
-    } else {
-      text.add("[U+{Int(char).hex(4).upper_ascii()}]")
-    }
-  }
-
-  if needs_quotes(name) { "“{text}”" } else { text }
-}
-
-// Whether one of a name's words could be taken for the label's own.
-fn needs_quotes(name: Str) -> Bool {
-  unicode.split_where(name, is_blank)
-    .any(word => label_words.any(own => word.equals_no_case_ascii(own)))
-}
-
-fn is_blank(char: Char) -> Bool {
-  char.is_space() or char.is_unsafe_to_print() or unicode.is_default_ignorable(char)
-}
+fn label(range: Range<Text>) -> Text { wording.label_names(range, last_prefix, (_, _) => none) }
 
 // The prefix that comes just before `end`, as "Me" does before "Mf". There's none before "Ma",
 // since a reader wouldn't know what comes before "a".

@@ -7,6 +7,7 @@ part proofs/numbers
 import json { Json }
 import ./names
 import ./rangegroups { Range, Style }
+import ./wording
 
 const digit_set = ascii_set("0123456789")
 
@@ -90,7 +91,7 @@ Numbered is Shown {
   }
 }
 
-// The older styles store a name as a bare string. Their ranges mean something else in this order,
+// The plain styles store a name as a bare string. Their ranges mean something else in this order,
 // so this is an object, and loading refuses them.
 data Stored { numbered: Text }
 
@@ -177,19 +178,19 @@ fn label(range: Range<Numbered>) -> Text {
 
 // Labels a range whose ends are the texts of two keys.
 internal fn label_texts(range: Range<Text>) -> Text {
-  names.label_with(range, last_prefix, shorten)
+  wording.label_names(range, last_prefix, shorten)
 }
 
 // Just the number that `last` ends in, if `start` is the same up to a number of its own.
-fn shorten(start: Str, last: Str) -> Text {
+fn shorten(start: Str, last: Str) -> Text? {
   (start_stem, start_number) = cut_last_number(start)
   (stem, number) = cut_last_number(last)
-  if start_number.is_empty() or number.is_empty() or start_stem != stem { return last }
+  if start_number.is_empty() or number.is_empty() or start_stem != stem { return none }
 
   // A number is a name too. After a name that starts with a digit, or with a sign that's filed
   // before the digits, it would be read as one: "#100 to 199" is a wider range, and "4.2 to 3" runs
   // backward.
-  if start[0] <= '9' { last } else { number }
+  if start[0] <= '9' { none } else { number }
 }
 
 // The pieces that come just before `end`, as "V1.9" does before "V1.10".
