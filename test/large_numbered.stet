@@ -38,7 +38,7 @@ fn main() {
       keys = List.filled_by(shape.size, at => numbered.key(name_of(shape, at)))
       store_and_regroup(keys, numbered.style())
       dated = List.filled_by(keys.size, at => NumberedDated {
-        date: Date.from_day_number(20_450 + at / 50_000),
+        date: Date { year: 2025, month: 12, day: 28 + at / 50_000 },
         name: keys[at],
       })
 

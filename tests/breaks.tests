@@ -7,6 +7,7 @@ import rangegroups/dates { Dated }
 import rangegroups/names
 import rangegroups/numbered
 import ./helpers { all_groups, depth, labels, leaves, numbers, sizes, span }
+import ./samples { invoices }
 
 // One item on each of the chosen days, in this many months from Jan 2024.
 fn log(months: Int, is_chosen: fn(Date) -> Bool) -> List<Node<Dated, Int>> {
@@ -99,8 +100,7 @@ test "new groups can be only a quarter full, where their breaks are much better 
 }
 
 test "a small limit can take extra levels" {
-  keys = span(1, 16_385).map(n => numbered.key("Invoice {n}"))
-  expect depth(group(leaves(keys), 4, numbered.style())) == 8
+  expect depth(group(invoices(span(1, 16_385)), 4, numbered.style())) == 8
 }
 
 // The keys of one run, like the days of one month, are in the same thousand.

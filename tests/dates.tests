@@ -5,6 +5,7 @@ import time { Date }
 import rangegroups/dates { Dated }
 import rangegroups/names
 import ./helpers { SmallLimit, expect_rules, groupable, labels, leaves }
+import ./samples { nth_day }
 
 // Reads "2026-03-01" or "2026-03-01 name". An empty text is an open end.
 fn dated(text: Str) -> Dated? {
@@ -100,7 +101,7 @@ test "crowded days keep the rules, and siblings have different labels" (
   var rng = random.new(seed)
   days = 1 + rng.below(1 << rng.below(12))
   keys = List.filled_by(200, _ => Dated {
-    date: Date.from_day_number(20_450 + rng.below(days)),
+    date: nth_day(rng.below(days)),
     name: rng.below(24).zero_pad(2),
   })
 

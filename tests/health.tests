@@ -2,10 +2,7 @@
 import rangegroups { Node, Tree, group, group_for, regroup, ungroup }
 import rangegroups/numbered { Numbered }
 import ./helpers { depth, labels, leaves, sizes, span }
-
-fn invoices(numbers: [Int]) -> List<Tree<Numbered, Int>> {
-  leaves(numbers.map(n => numbered.key("Invoice {n}")))
-}
+import ./samples { invoices }
 
 // The labels inside the top-level group that has this invoice.
 fn labels_around(nodes: [Node<Numbered, Int>], number: Int) -> List<Text>? {
@@ -50,11 +47,8 @@ test "a sparse group widens to take in the range of an emptied neighbor" {
   expect labels(previous).size == 10 and nodes.size == 9
   expect nodes[3] is :group(widened)
     and widened.label == "Invoice 30 to 49"
-    and ungroup(widened.children).map(tree => "{tree.key}") == ["Invoice 30", "Invoice 31"]
-
-  // An item's value is its position, so the later groups are compared without those.
-  expect nodes[..3] == previous[..3]
-  expect labels(nodes[4..]) == labels(previous[5..]) and sizes(nodes[4..]) == sizes(previous[5..])
+    and ungroup(widened.children) == invoices([30, 31])
+  expect nodes[..3] == previous[..3] and nodes[4..] == previous[5..]
 }
 
 test "shallow neighbors that get too full are cut afresh together, and no deeper than they were" {

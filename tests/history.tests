@@ -7,6 +7,7 @@ import rangegroups/names
 import rangegroups/numbered
 import rangegroups/numbered_dates { NumberedDated }
 import ./helpers { all_groups, depth, expect_rules, groupable, is_in, leaves, numbers, span }
+import ./samples { nth_day }
 
 fn has_key_in<K: Ordered>(node: Node<K, Int>, range: Range<K>) -> Bool {
   match node {
@@ -255,10 +256,7 @@ test "healthy groups of names stay, in folders and as the limit changes" (seed: 
 
 test "healthy groups of dates stay, in folders and as the limit changes" (seed: u64) {
   set_time_limit(120s)
-  expect_stable_history(seed, dates.style(), n => Dated {
-    date: Date.from_day_number(20_450 + n / 3),
-    name: "{n % 3}",
-  })
+  expect_stable_history(seed, dates.style(), n => Dated { date: nth_day(n / 3), name: "{n % 3}" })
 }
 
 test "healthy groups of numbered names stay, in folders and as the limit changes" (seed: u64) {
@@ -269,7 +267,7 @@ test "healthy groups of numbered names stay, in folders and as the limit changes
 test "healthy groups of dates with numbered names stay too" (seed: u64) {
   set_time_limit(120s)
   expect_stable_history(seed, numbered_dates.style(), n => NumberedDated {
-    date: Date.from_day_number(20_450 + n / 24),
+    date: nth_day(n / 24),
     name: numbered.key("{n % 24}"),
   })
 }

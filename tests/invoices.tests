@@ -3,15 +3,10 @@ import json
 import rangegroups { Node, Range, Style, Tree, find, group, group_for, regroup, ungroup }
 import rangegroups/names
 import rangegroups/numbered { Numbered }
-import ./helpers { all_groups, expect_rules, span }
+import ./helpers { all_groups, expect_rules, labels, span }
+import ./samples { invoices }
 
 const limit = 30
-
-fn invoices<K: Ordered + Owned>(count: Int, key_of: fn(Str) -> K) -> List<Tree<K, Int>> {
-  var trees = span(1, count + 1).map(n => Tree { key: key_of("Invoice {n}.pdf"), value: n })
-  trees.sort_with((a, b) => a.key < b.key)
-  trees
-}
 
 fn number_in(name: Str) -> Int? { name.strip_prefix("Invoice ")?.to_int() }
 
@@ -29,7 +24,7 @@ fn expect_boundaries(nodes: [Node<Numbered, Int>], step: Int) {
 }
 
 test "invoices are in order, between round numbers, in groups that hold what they say" {
-  nodes = group(invoices(9000, numbered.key), limit, numbered.style())
+  nodes = group(invoices(span(1, 9001), ".pdf"), limit, numbered.style())
   expect_rules(nodes, limit)
   expect ungroup(nodes).map(tree => tree.value) == span(1, 9001)
   expect_boundaries(nodes, 100)
@@ -42,10 +37,10 @@ test "invoices are in order, between round numbers, in groups that hold what the
 }
 
 test "invoices' labels say 'Invoice' once" {
-  nodes = group(invoices(9000, numbered.key), limit, numbered.style())
-  labels = nodes.map(node => if node is :group(it) { it.label } else { "" })
-  expect labels.size == 18 and labels[17] == "Invoice 8500 onward"
-  expect labels[..3] == ["Up to Invoice 499", "Invoice 500 to 999", "Invoice 1000 to 1499"]
+  nodes = group(invoices(span(1, 9001), ".pdf"), limit, numbered.style())
+  top = labels(nodes)
+  expect nodes.size == 18 and top[17] == "Invoice 8500 onward"
+  expect top[..3] == ["Up to Invoice 499", "Invoice 500 to 999", "Invoice 1000 to 1499"]
 
   wanted = numbered.key("Invoice 4500")
   outer = try group_for(nodes, wanted)
@@ -54,14 +49,14 @@ test "invoices' labels say 'Invoice' once" {
 }
 
 test "stored invoices keep their groups as more come, and can be looked up" {
-  first = group(invoices(9000, numbered.key), limit, numbered.style())
+  first = group(invoices(span(1, 9001), ".pdf"), limit, numbered.style())
   stored = json.decode<List<Node<Numbered, Int>>>(json.encode_deep(first))
   expect stored == first
 
-  nodes = regroup(invoices(9020, numbered.key), stored, limit, numbered.style())
-  labels = Map.of(all_groups(nodes), inserted => (inserted.range, inserted.label))
+  nodes = regroup(invoices(span(1, 9021), ".pdf"), stored, limit, numbered.style())
+  label_of = Map.of(all_groups(nodes), inserted => (inserted.range, inserted.label))
   for known in all_groups(first) {
-    expect known.label.ends_with("onward") or labels.get(known.range) == known.label
+    expect known.label.ends_with("onward") or label_of.get(known.range) == known.label
   }
 
   wanted = numbered.key("INVOICE 0042.PDF")
@@ -76,7 +71,7 @@ fn long_label(range: Range<Numbered>) -> Text {
 }
 
 test "a grouping that was stored with long labels keeps its groups, and gets short ones" {
-  trees = invoices(9000, numbered.key)
+  trees = invoices(span(1, 9001), ".pdf")
   text = json.encode_deep(group(trees, limit, Style { ..numbered.style(), label: long_label }))
   expect text.contains(`"Invoice 500 to Invoice 999"`)
 
@@ -85,9 +80,11 @@ test "a grouping that was stored with long labels keeps its groups, and gets sho
 }
 
 test "a grouping that was stored in the other style for names doesn't load" {
-  plain = json.encode_deep(group(invoices(9000, names.key), limit, names.style()))
+  var trees = span(1, 9001).map(n => Tree { key: names.key("Invoice {n}.pdf"), value: n })
+  trees.sort_with((a, b) => a.key < b.key)
+  plain = json.encode_deep(group(trees, limit, names.style()))
   expect json.decode<List<Node<Numbered, Int>>>(plain) fails json.Error { .. }
 
-  by_number = json.encode_deep(group(invoices(90, numbered.key), limit, numbered.style()))
+  by_number = json.encode_deep(group(invoices(span(1, 91), ".pdf"), limit, numbered.style()))
   expect json.decode<List<Node<Text, Int>>>(by_number) fails json.Error { .. }
 }

@@ -9,6 +9,7 @@ import rangegroups/numbered { Numbered }
 import rangegroups/numbered_dates { NumberedDated }
 import ./helpers { SmallLimit, expect_rules, groupable, is_in, leaves }
 import ./pieces { pieces_of, text_of }
+import ./samples { nth_day, random_numbered_name, random_plain_name }
 
 // Characters that leave no ink: a space, a tab, a no-break space and a zero-width joiner.
 const blanks = " \t\u{a0}\u{200d}"
@@ -62,33 +63,26 @@ fn expect_true_labels<K: Ordered>(
   }
 }
 
-const letters: List<Text> = [
-  "a",
-  "b",
-  "c",
-  "z",
-  "A",
-  "B",
-  "0",
-  "1",
-  "9",
-  "_",
-  " ",
-  "é",
-  "ê",
-  "語",
-  "\t",
-  "\u{a0}",
-  "\u{200d}",
-]
-
-fn random_name(edit rng: random.Rng) -> Text {
-  List.filled_by(rng.below(5), _ => letters[rng.below(letters.size)]).join("")
+// Tries each range between two of the keys, and those with one open end.
+fn expect_true_ranges<K: Ordered + Copy + Owned>(
+  keys: [K],
+  style: Style<K>,
+  reads_as_having: fn(Str, K) -> Bool,
+) {
+  ends = keys.map(key => some(key)) + [none]
+  for start in ends {
+    for end in ends {
+      if start == end or (start is some(low) and end is some(high) and high < low) { continue }
+      range = Range { start, end }
+      label = join_quoted(style.label(range))
+      expect keys.all(key => reads_as_having(label, key) == is_in(key, range))
+    }
+  }
 }
 
 test "a name's label reads as having just the keys of its range" (seed: u64, limit: SmallLimit) {
   var rng = random.new(seed)
-  keys = List.filled_by(120, _ => random_name(edit rng))
+  keys = List.filled_by(120, _ => random_plain_name(edit rng))
   nodes = group(leaves(groupable(keys[..80], limit)), limit, names.style())
   expect_rules(nodes, limit)
   expect_true_labels(nodes, keys, reads_as_having_name)
@@ -146,22 +140,16 @@ fn edge_keys() -> List<Dated> {
 test "a date's label reads as having just the keys of its range, at the calendar's edges" {
   set_time_limit(120s)
   keys = edge_keys()
-  ends = keys.map(key => some(key)) + [none]
-  for start in ends {
-    for end in ends {
-      if start is some(low) and end is some(high) and high <= low { continue }
-      range = Range { start, end }
-      label = dates.style().label(range)
-      expect keys.all(key => reads_as_having_date(label, key) == is_in(key, range))
-    }
-  }
+  expect_true_ranges(keys, dates.style(), reads_as_having_date)
+  whole = dates.style().label(Range {})
+  expect keys.all(key => reads_as_having_date(whole, key))
 }
 
 test "dates' labels stay true as their items change" (seed: u64, limit: SmallLimit) {
   var rng = random.new(seed)
   days = 1 + rng.below(1 << rng.below(15))
   keys = List.filled_by(90, _ => Dated {
-    date: Date.from_day_number(20_450 + rng.below(days)),
+    date: nth_day(rng.below(days)),
     name: rng.below(24).zero_pad(2),
   })
 
@@ -214,7 +202,7 @@ test "numbered names' labels are true of every name, as their items change" (
 ) {
   set_time_limit(120s)
   var rng = random.new(seed)
-  keys = List.filled_by(60, _ => numbered.key(pieces.random_name(edit rng)))
+  keys = List.filled_by(60, _ => numbered.key(random_numbered_name(edit rng)))
   previous = group(leaves(groupable(keys[..30], limit)), limit, numbered.style())
   nodes = regroup(leaves(groupable(keys[10..45], limit)), previous, limit, numbered.style())
   expect_true_labels(previous + nodes, keys, reads_as_having_numbered)
@@ -228,8 +216,8 @@ test "labels of dates with numbered names are true of every key, as their items 
   var rng = random.new(seed)
   days = 1 + rng.below(1 << rng.below(10))
   keys = List.filled_by(60, _ => NumberedDated {
-    date: Date.from_day_number(20_450 + rng.below(days)),
-    name: numbered.key(pieces.random_name(edit rng)),
+    date: nth_day(rng.below(days)),
+    name: numbered.key(random_numbered_name(edit rng)),
   })
 
   style = numbered_dates.style()
@@ -240,13 +228,13 @@ test "labels of dates with numbered names are true of every key, as their items 
 
 test "a label for two numbers is true of every name, whatever comes before them" (seed: u64) {
   var rng = random.new(seed)
-  stem = pieces.random_name(edit rng) + each("#", "a", ".")
+  stem = random_numbered_name(edit rng) + each("#", "a", ".")
   low = rng.below(12)
   high = low + 1 + rng.below(12)
   range = Range { start: numbered.key("{stem}{low}"), end: numbered.key("{stem}{high}") }
   label = in_full(padded(numbered.style().label(range)))
   for number in 0..25 {
-    for name in ["{number}", "{stem}{number}", "{stem}{number}b", pieces.random_name(edit rng)] {
+    for name in ["{number}", "{stem}{number}", "{stem}{number}b", random_numbered_name(edit rng)] {
       key = numbered.key(name)
       expect reads_as_having_name(label, padded("{key}")) == is_in(key, range)
     }
@@ -261,29 +249,12 @@ fn wordy_name(edit rng: random.Rng) -> Text {
   List.filled_by(1 + rng.below(3), _ => choices[rng.below(choices.size)]).join(" ")
 }
 
-// Tries each range between two of the keys, and those with an open end.
-fn expect_true_ranges<K: Ordered + Copy + Owned>(
-  keys: [K],
-  style: Style<K>,
-  reads_as_having: fn(Str, K) -> Bool,
-) {
-  ends = keys.map(key => some(key)) + [none]
-  for start in ends {
-    for end in ends {
-      if start == end or (start is some(low) and end is some(high) and high < low) { continue }
-      range = Range { start, end }
-      label = join_quoted(style.label(range))
-      expect keys.all(key => reads_as_having(label, key) == is_in(key, range))
-    }
-  }
-}
-
 test "in each style, a label is true of names that are made of its own words" (seed: u64) {
   set_time_limit(120s)
   var rng = random.new(seed)
   front = wordy_name(edit rng)
   files = List.filled_by(6, at => (if at < 3 { "{front} " } else { "" }) + wordy_name(edit rng))
-  days = files.map(_ => Date.from_day_number(20_450 + rng.below(2)))
+  days = files.map(_ => nth_day(rng.below(2)))
 
   expect_true_ranges(files, names.style(), reads_as_having_name)
   expect_true_ranges(

@@ -2,7 +2,7 @@ import rangegroups { Range, group }
 import unicode
 import rangegroups/names
 import rangegroups/numbered
-import ./helpers { leaves, outline }
+import ./helpers { labels, leaves, outline }
 
 fn label(start: Text?, end: Text?) -> Text { names.style().label(Range { start, end }) }
 
@@ -80,15 +80,13 @@ test "no character's key depends on its case, or on how its accent was typed" {
 test "names break where they differ soonest" {
   keys: List<Text> = ["Mabel", "Mary", "Mead", "Mei", "Meyer", "Nadia", "Noor", "Nuno"]
   nodes = group(leaves(keys), 6, names.style())
-  expect nodes.map(node => if node is :group(it) { it.label } else { "" })
-    == ["Up to M", "N onward"]
+  expect nodes.size == 2 and labels(nodes) == ["Up to M", "N onward"]
 }
 
 test "a label shows the space that it ends with" {
   keys: List<Text> = ["Anders", "Ann", "Ann lee", "Ann smith"]
   nodes = group(leaves(keys), 2, names.style())
-  expect nodes.map(node => if node is :group(it) { it.label } else { "" })
-    == ["Before Ann␣", "Ann␣ onward"]
+  expect nodes.size == 2 and labels(nodes) == ["Before Ann␣", "Ann␣ onward"]
 }
 
 test "each character that two names share costs their break 50 points" (shared: Text) {

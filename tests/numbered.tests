@@ -4,7 +4,8 @@ import rangegroups { Range, group }
 import rangegroups/names
 import rangegroups/numbered { Numbered, key }
 import ./helpers { SmallLimit, groupable, labels, leaves, outline }
-import ./pieces { pieces_of, random_name, text_of }
+import ./pieces { pieces_of, text_of }
+import ./samples { random_numbered_name }
 
 test "numbers compare by value, and against a character as 0 does" {
   keys = "A A-3 A1.9 A1.10 A2 A2b A10 A: Ab".words().map(name => key(name))
@@ -26,9 +27,9 @@ test "decimals aren't in order of value" {
 
 test "keys compare as their pieces do" (seed: u64) {
   var rng = random.new(seed)
-  shared = random_name(edit rng)
+  shared = random_numbered_name(edit rng)
   for _ in 0..50 {
-    (a, b) = (shared + random_name(edit rng), shared + random_name(edit rng))
+    (a, b) = (shared + random_numbered_name(edit rng), shared + random_numbered_name(edit rng))
     expect (key(a) < key(b)) == (pieces_of(names.key(a)) < pieces_of(names.key(b)))
     expect "{key(a)}" == text_of(pieces_of(names.key(a)))
   }
@@ -88,7 +89,7 @@ test "between two numbers, the boundary is the roundest, and then the largest" (
 
 test "a boundary falls between any two keys, and is a key that a name could have" (seed: u64) {
   var rng = random.new(seed)
-  keys = List.filled_by(100, _ => key(random_name(edit rng))).sorted()
+  keys = List.filled_by(100, _ => key(random_numbered_name(edit rng))).sorted()
   for at in 1..keys.size {
     if keys[at - 1] == keys[at] { continue }
     start = numbered.style().boundary(keys[at - 1], keys[at])
@@ -224,7 +225,7 @@ test "a folder with no digits gets the groups and labels of the style for names"
   limit: SmallLimit,
 ) {
   var rng = random.new(seed)
-  files = (List.filled_by(300, _ => random_name(edit rng)) + others).filter(
+  files = (List.filled_by(300, _ => random_numbered_name(edit rng)) + others).filter(
     name => not name.bytes.any(byte => byte.is_digit())
   )
   plain = leaves(groupable(files.map(name => names.key(name)), limit))

@@ -7,7 +7,7 @@ import rangegroups/names
 import rangegroups/numbered
 import rangegroups/numbered_dates { NumberedDated, style }
 import ./helpers { SmallLimit, all_groups, groupable, leaves, outline, span }
-import ./pieces { random_name }
+import ./samples { nth_day, random_numbered_name }
 
 fn march(day: Int, name: Str) -> NumberedDated {
   date = Date.of(2026, 3, day) else panic("March has no day {day}")
@@ -67,7 +67,7 @@ test "items with no digits get the groups and labels of the style for dates" (
   var rng = random.new(seed), plain = List<Dated>(), keys = List<NumberedDated>()
   days = 1 + rng.below(1 << rng.below(12))
   for _ in 0..300 {
-    (date, name) = (Date.from_day_number(20_450 + rng.below(days)), random_name(edit rng))
+    (date, name) = (nth_day(rng.below(days)), random_numbered_name(edit rng))
     if name.bytes.any(byte => byte.is_digit()) { continue }
     plain.push(Dated { date, name: names.key(name) })
     keys.push(NumberedDated { date, name: numbered.key(name) })

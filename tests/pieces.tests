@@ -1,5 +1,4 @@
 // A plain model of numbered names, which calls none of the package's code.
-import random
 
 // A number has the character 0, and its digits with no leading zeros. So pieces are in the order
 // of their fields, and a name's in the order of its list.
@@ -27,11 +26,4 @@ pub fn pieces_of(text: Str) -> List<Piece> {
 
 pub fn text_of(pieces: [Piece]) -> Text {
   pieces.map(piece => if piece.char == '0' { copy piece.digits } else { "{piece.char}" }).join("")
-}
-
-const parts = "0|0|00|1|1|2|5|9|10|99|99999999999999999999|a|A|b|c|z|é|語|誤|٢|.|/|:|_| |\u{a0}"
-
-pub fn random_name(edit rng: random.Rng) -> Text {
-  choices = parts.split('|').list()
-  List.filled_by(rng.below(5), _ => choices[rng.below(choices.size)]).join("")
 }
