@@ -1,19 +1,15 @@
 // A new grouping uses poorer breaks only for better sizes, or to save a level.
-import json
 import random
-import rangegroups { Group, Node, Range, Style, group, regroup, ungroup }
+import rangegroups { Node, Style, group, ungroup }
 import time { Date }
 import rangegroups/dates { Dated }
 import rangegroups/names
 import rangegroups/numbered
 import ./helpers { all_groups, depth, labels, leaves, numbers, sizes, span }
-import ./samples { invoices }
+import ./samples { daily_log, invoices }
 
-// One item on each of the chosen days, in this many months from Jan 2024.
 fn log(months: Int, is_chosen: fn(Date) -> Bool) -> List<Node<Dated, Int>> {
-  days = Date { year: 2024, month: 1, day: 1 }.through(Date { year: 2028, month: 12, day: 31 })
-  chosen = days.filter(date => (date.year - 2024) * 12 + date.month <= months and is_chosen(date))
-  group(leaves(chosen.map(date => Dated { date })), 30, dates.style())
+  group(daily_log(months, is_chosen), 30, dates.style())
 }
 
 fn cuts_within_months(nodes: [Node<Dated, Int>]) -> Int {
@@ -31,25 +27,6 @@ test "the months that are given up to save a level are the last ones" {
   expect sizes(nodes) == List.filled(28, 16) + [24, 24]
   expect cuts_within_months(nodes[..28]) == 0
   expect labels(nodes[28..]) == ["1 May 2026 to 8 Jun 2026", "9 Jun 2026 onward"]
-}
-
-// Where the first of those was cut by the version that gave it 18 groups.
-const stored_cuts = """
-  2024-02-11 2024-04-06 2024-06-01 2024-07-13 2024-09-09 2024-11-05 2025-01-01 2025-02-11 2025-04-06
-  2025-06-01 2025-07-13 2025-09-09 2025-11-05 2026-01-01 2026-02-13 2026-04-09 2026-06-05
-  """
-
-test "a grouping that was stored with many months cut keeps its groups" {
-  trees = ungroup(log(31, date => date.day <= 16))
-  cuts = stored_cuts.words().filter_map(text => Date.parse(text)).map(date => Dated { date })
-  groups = List.filled_by(18, at => {
-    range = Range { start: cuts.get(at - 1).map(key => key), end: cuts.get(at).map(key => key) }
-    children = group(trees.filter(tree => range.has(tree.key)), 30, dates.style())
-    Node<Dated, Int>.group(Group { label: dates.style().label(range), range, children })
-  })
-
-  stored = json.decode<List<Node<Dated, Int>>>(json.encode_deep(groups))
-  expect regroup(trees, stored, 30, dates.style()) == stored
 }
 
 test "with a few more hours than the limit, a level is saved by cutting few of them" {

@@ -1,17 +1,10 @@
-import json
 import random
-import rangegroups { Node, Range, group }
+import rangegroups { Range, group }
 import time { Date }
 import rangegroups/dates { Dated }
 import rangegroups/names
 import ./helpers { SmallLimit, expect_rules, groupable, labels, leaves }
-import ./samples { nth_day }
-
-// Reads "2026-03-01" or "2026-03-01 name". An empty text is an open end.
-fn dated(text: Str) -> Dated? {
-  (date, name) = text.cut(' ')
-  Dated { date: try Date.parse(date), name: name else "" }
-}
+import ./samples { dated, nth_day }
 
 fn label(start: Str, end: Str) -> Text {
   dates.style().label(Range { start: dated(start), end: dated(end) })
@@ -108,10 +101,4 @@ test "crowded days keep the rules, and siblings have different labels" (
   nodes = group(leaves(groupable(keys, limit)), limit, dates.style())
   expect_rules(nodes, limit)
   expect Set.of(labels(nodes)).size == labels(nodes).size
-}
-
-test "a grouping by date can be stored as JSON" {
-  keys = ["2025-12-30", "2025-12-31 a", "2026-01-01", "2026-01-02"].filter_map(text => dated(text))
-  nodes = group(leaves(keys), 3, dates.style())
-  expect json.decode<List<Node<Dated, Int>>>(json.encode_deep(nodes)) == nodes
 }

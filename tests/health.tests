@@ -1,7 +1,7 @@
 // A group's health goes by its own children, however deep each of them is.
-import rangegroups { Node, Tree, group, group_for, regroup, ungroup }
+import rangegroups { Node, group, group_for, regroup, ungroup }
 import rangegroups/numbered { Numbered }
-import ./helpers { depth, labels, leaves, sizes, span }
+import ./helpers { depth, labels, sizes, span }
 import ./samples { invoices }
 
 // The labels inside the top-level group that has this invoice.

@@ -1,7 +1,6 @@
 // Regroups a tree again and again as it changes.
 import random
 import rangegroups { Group, Item, Node, Range, Style, Tree, group, regroup, ungroup }
-import time { Date }
 import rangegroups/dates { Dated }
 import rangegroups/names
 import rangegroups/numbered

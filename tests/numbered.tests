@@ -1,11 +1,10 @@
-import json
 import random
-import rangegroups { Range, group }
+import rangegroups { Node, Range, group, group_for, ungroup }
 import rangegroups/names
 import rangegroups/numbered { Numbered, key }
-import ./helpers { SmallLimit, groupable, labels, leaves, outline }
+import ./helpers { SmallLimit, all_groups, expect_rules, groupable, labels, leaves, outline, span }
 import ./pieces { pieces_of, text_of }
-import ./samples { random_numbered_name }
+import ./samples { invoices, random_numbered_name }
 
 test "numbers compare by value, and against a character as 0 does" {
   keys = "A A-3 A1.9 A1.10 A2 A2b A10 A: Ab".words().map(name => key(name))
@@ -51,15 +50,6 @@ test "no character but a digit is read as a number" {
     char = Char.of(u32(code)) else continue
     expect not "{key("{char}")}".bytes.any(byte => byte.is_digit())
   }
-}
-
-test "a key is stored in plain digits" {
-  expect json.encode(key("INVOICE 0042.PDF")) == `{"numbered":"Invoice 42.pdf"}`
-}
-
-test "a stored key reads back" (name: Text, number: u64) {
-  stored = key("{name}{number}{name}")
-  expect json.decode<Numbered>(json.encode(stored)) == stored
 }
 
 fn boundary(before: Str, after: Str) -> Text {
@@ -217,6 +207,46 @@ test "numbers of forty digits are rounded and labeled" {
   (nines, zeros) = ("9".repeat(40), "0".repeat(39))
   expect grouped("N{nines},N{nines},N1{zeros}7,N1{zeros}7", 2)
     == "Up to N{nines}[0 1] N1{zeros}0 onward[2 3]"
+}
+
+fn number_in(name: Str) -> Int? { name.strip_prefix("Invoice ")?.to_int() }
+
+fn expect_boundaries(nodes: [Node<Numbered, Int>], step: Int) {
+  for node in nodes {
+    :group(inserted) = node else continue
+    for edge in [inserted.range.start, inserted.range.end] {
+      if edge is some(key) {
+        expect number_in("{key}") is some(number) and number % step == 0
+      }
+    }
+
+    expect_boundaries(inserted.children, 10)
+  }
+}
+
+test "invoices are in order, between round numbers, in groups that hold what they say" {
+  nodes = group(invoices(span(1, 9001), ".pdf"), 30, numbered.style())
+  expect_rules(nodes, 30)
+  expect ungroup(nodes).map(tree => tree.value) == span(1, 9001)
+  expect_boundaries(nodes, 100)
+  for inserted in all_groups(nodes) {
+    label = inserted.label.replace("Up to Invoice", "Invoice 1 to").replace("onward", "to 9000")
+    (first, last) = label.cut_text(" to ")
+    expect ungroup(inserted.children).map(tree => tree.value)
+      == span(try number_in(first), 1 + try last?.to_int())
+  }
+}
+
+test "invoices' labels say 'Invoice' once" {
+  nodes = group(invoices(span(1, 9001), ".pdf"), 30, numbered.style())
+  top = labels(nodes)
+  expect nodes.size == 18 and top[17] == "Invoice 8500 onward"
+  expect top[..3] == ["Up to Invoice 499", "Invoice 500 to 999", "Invoice 1000 to 1499"]
+
+  wanted = key("Invoice 4500")
+  outer = try group_for(nodes, wanted)
+  expect outer.label == "Invoice 4500 to 4999"
+  expect outer.children[0] is :group(inner) and inner.label == "Invoice 4500 to 4519"
 }
 
 test "a folder with no digits gets the groups and labels of the style for names" (

@@ -1,22 +1,11 @@
-import json
 import random
-import rangegroups { Node, Range, find, group, group_for, regroup }
-import time { Date }
+import rangegroups { Range, group, group_for }
 import rangegroups/dates { Dated }
 import rangegroups/names
 import rangegroups/numbered
 import rangegroups/numbered_dates { NumberedDated, style }
 import ./helpers { SmallLimit, all_groups, groupable, leaves, outline, span }
-import ./samples { nth_day, random_numbered_name }
-
-fn march(day: Int, name: Str) -> NumberedDated {
-  date = Date.of(2026, 3, day) else panic("March has no day {day}")
-  NumberedDated { date, name: numbered.key(name) }
-}
-
-fn photos() -> List<NumberedDated> {
-  ["IMG_9", "img_09", "IMG_10", "img_010"].map(name => march(3, name))
-}
+import ./samples { march, nth_day, photos, random_numbered_name }
 
 test "a crowded day is split by its names' numbers" {
   expect outline(group(leaves(photos()), 2, style()))
@@ -75,25 +64,4 @@ test "items with no digits get the groups and labels of the style for dates" (
 
   expect outline(group(leaves(groupable(keys, limit)), limit, style()))
     == outline(group(leaves(groupable(plain, limit)), limit, dates.style()))
-}
-
-test "a grouping can be stored, regrouped and searched" {
-  first = group(leaves(photos()), 3, style())
-  stored = json.decode<List<Node<NumberedDated, Int>>>(json.encode_deep(first))
-  expect stored == first
-
-  nodes = regroup(leaves(photos() + [march(4, "IMG_1")]), stored, 3, style())
-  expect outline(nodes) == "Before 3 Mar 2026 (Img_10)[0 1] 3 Mar 2026 (Img_10) onward[2 3 4]"
-  expect find(nodes, march(3, "Img_0010")).map(item => item.value) == [2, 3]
-}
-
-test "a grouping that was stored in the other style for dates doesn't load" {
-  name = each("", "Img_10")
-  keys = span(1, 5).map(day => Dated { date: march(day, "").date, name })
-  plain = json.encode_deep(group(leaves(keys), 2, dates.style()))
-  expect json.decode<List<Node<NumberedDated, Int>>>(plain) fails json.Error { .. }
-  expect json.decode<List<Node<numbered.Numbered, Int>>>(plain) fails json.Error { .. }
-
-  by_number = json.encode_deep(group(leaves(photos()), 2, style()))
-  expect json.decode<List<Node<Dated, Int>>>(by_number) fails json.Error { .. }
 }

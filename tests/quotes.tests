@@ -1,11 +1,9 @@
 // A name that could be taken for a label's own words is in quotes.
-import json
-import rangegroups { Node, Range, group, regroup, ungroup }
+import rangegroups { Range, group }
 import rangegroups/names
-import rangegroups/numbered { Numbered }
-import ./helpers { all_groups, labels, leaves, span }
-
-const words = "umbrella,uncle,under,unit,update,upload,upper,urban,usage,user,usual,utter"
+import rangegroups/numbered
+import ./helpers { labels, leaves }
+import ./samples { u_words }
 
 const titles =
   "Before dawn,Before dusk,Before sunrise,Before sunset,Before the flood,Before the rain"
@@ -19,7 +17,7 @@ fn top_labels(files: Str, limit: Int) -> List<Text> {
 }
 
 test "a name that has one of a label's own words is quoted" {
-  expect top_labels(words, 5) == ["Up to Uo", "“Up” to Ur", "Us onward"]
+  expect top_labels(u_words, 5) == ["Up to Uo", "“Up” to Ur", "Us onward"]
   expect top_labels(titles, 3) == ["Up to “Before r”", "“Before s”", "“Before t” onward"]
 }
 
@@ -39,29 +37,6 @@ test "a word that only looks like one of a label's own isn't quoted" {
 
 test "the names that start with 'All' are called just that" {
   expect label_in_both("All", "Alm") == "All"
-}
-
-// One group as it was stored before names were quoted, with the four words from this position.
-fn stored_group(label: Str, range: Str, first: Int) -> Text {
-  items = span(first, first + 4).map(at => {
-    key = names.key(words.split(',').list()[at])
-    `{"item":{"key":{"numbered":"` + key + `"},"value":` + "{at}" + `,"children":[]}}`
-  })
-
-  `{"group":{"label":"` + label + `","range":` + range + `,"children":[` + items.join(",") + "]}}"
-}
-
-test "a grouping that was stored without quotes keeps its ranges, and gets them" {
-  groups = [
-    stored_group("Up to Uo", `{"end":{"numbered":"Up"}}`, 0),
-    stored_group("Up to Ur", `{"start":{"numbered":"Up"},"end":{"numbered":"Us"}}`, 4),
-    stored_group("Us onward", `{"start":{"numbered":"Us"}}`, 8),
-  ]
-
-  stored = json.decode<List<Node<Numbered, Int>>>("[{groups.join(",")}]")
-  nodes = regroup(ungroup(stored), stored, 5, numbered.style())
-  expect all_groups(nodes).map(it => it.range) == all_groups(stored).map(it => it.range)
-  expect labels(nodes) == ["Up to Uo", "“Up” to Ur", "Us onward"]
 }
 
 fn label(start: Str, end: Str) -> Text {

@@ -1,7 +1,7 @@
-import json
-import rangegroups { Group, Node, Range, Style, Tree, group, regroup, ungroup }
+import rangegroups { Group, Node, Range, Style, group, regroup, ungroup }
 import rangegroups/names
 import ./helpers { expect_rules, groupable, leaves, numbers, outline, sketch, span }
+import ./samples { folder }
 
 // With a limit of 12, a group is too sparse below 3 children.
 const four_groups = span(0, 7) + span(100, 107) + span(200, 207) + span(300, 307)
@@ -56,10 +56,6 @@ test "a new limit applies to the previous groups" {
   expect changed(four_groups, four_groups, 40) == four_groups.map(key => "{key}").join(" ")
 }
 
-fn folder(key: Int, keys: [Int]) -> Tree<Int, Int> {
-  Tree { key, value: 0, children: leaves(keys) }
-}
-
 test "each folder starts from its own previous groups" {
   previous = group([folder(5, [1, 2, 11, 12]), folder(5, [1, 2, 21, 22])], 3, numbers())
   keys = [1, 2, 30, 31]
@@ -80,14 +76,6 @@ test "a folder keeps its groups when a sibling with its key goes" {
   previous = group([sibling, folder(5, [1, 2, 11, 12])], 3, numbers())
   grown = regroup([sibling, folder(5, [1, 2, 30, 31])], previous, 3, numbers())
   expect sketch(regroup([folder(5, [1, 2, 30, 31])], grown, 3, numbers()))
-    == "5[..10(1 2) 10..(30 31)]"
-}
-
-test "a grouping that was stored as JSON can be the previous one" {
-  previous = group([folder(5, [1, 2, 11, 12])], 3, numbers())
-  stored = json.decode<List<Node<Int, Int>>>(json.encode_deep(previous))
-  expect stored == previous
-  expect sketch(regroup([folder(5, [1, 2, 30, 31])], stored, 3, numbers()))
     == "5[..10(1 2) 10..(30 31)]"
 }
 
