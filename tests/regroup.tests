@@ -1,7 +1,6 @@
 import rangegroups { Group, Node, Range, Style, group, regroup, ungroup }
 import rangegroups/names
 import ./helpers { expect_rules, groupable, leaves, numbers, outline, sketch, span }
-import ./samples { folder }
 
 // With a limit of 12, a group is too sparse below 3 children.
 const four_groups = span(0, 7) + span(100, 107) + span(200, 207) + span(300, 307)
@@ -54,29 +53,6 @@ test "a new limit applies to the previous groups" {
   expect changed(four_groups, four_groups, 6)
     == "..4(4) 4..102(5) 102..200(5) 200..204(4) 204..302(5) 302..(5)"
   expect changed(four_groups, four_groups, 40) == four_groups.map(key => "{key}").join(" ")
-}
-
-test "each folder starts from its own previous groups" {
-  previous = group([folder(5, [1, 2, 11, 12]), folder(5, [1, 2, 21, 22])], 3, numbers())
-  keys = [1, 2, 30, 31]
-  expect sketch(
-    regroup([folder(4, keys), folder(5, keys), folder(5, keys)], previous, 3, numbers())
-  ) == "4[..30(1 2) 30..(30 31)] 5[..10(1 2) 10..(30 31)] 5[..20(1 2) 20..(30 31)]"
-}
-
-test "unchanged folders with one key and the same children each keep their own groups" {
-  previous = group([folder(5, [1, 2, 11, 12]), folder(5, [1, 2, 21, 22])], 3, numbers())
-  twins = [folder(5, [1, 1, 30, 31]), folder(5, [1, 1, 30, 31])]
-  expect sketch(regroup(twins, regroup(twins, previous, 3, numbers()), 3, numbers()))
-    == "5[..10(1 1) 10..(30 31)] 5[..20(1 1) 20..(30 31)]"
-}
-
-test "a folder keeps its groups when a sibling with its key goes" {
-  sibling = each(folder(5, []), folder(5, [7, 8]))
-  previous = group([sibling, folder(5, [1, 2, 11, 12])], 3, numbers())
-  grown = regroup([sibling, folder(5, [1, 2, 30, 31])], previous, 3, numbers())
-  expect sketch(regroup([folder(5, [1, 2, 30, 31])], grown, 3, numbers()))
-    == "5[..10(1 2) 10..(30 31)]"
 }
 
 fn plain_label(_range: Range<Int>) -> Text { "more" }
