@@ -1,4 +1,4 @@
-// A new grouping uses poorer breaks only for better sizes, or to save a level.
+// Where a new grouping is cut. It uses poorer breaks only for better sizes, or to save a level.
 import random
 import rangegroups { Node, Style, group, ungroup }
 import time { Date }

@@ -1,3 +1,4 @@
+// The plain style for dates: its labels, boundaries and ratings.
 import random
 import rangegroups { Range, group }
 import time { Date }

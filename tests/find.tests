@@ -1,3 +1,4 @@
+// Looking up a key with `find` and `group_for`.
 import random
 import rangegroups { Tree, find, group, group_for }
 import ./helpers { SmallLimit, groupable, is_in, leaves, numbers }

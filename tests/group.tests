@@ -1,3 +1,4 @@
+// Grouping a tree afresh, and which trees are refused.
 import random
 import rangegroups { Style, Tree, find, group, ungroup }
 import sim

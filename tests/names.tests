@@ -1,3 +1,4 @@
+// The plain style for names: its labels, keys, ratings and boundaries.
 import rangegroups { Range, group }
 import unicode
 import rangegroups/names
@@ -81,12 +82,6 @@ test "names break where they differ soonest" {
   keys: List<Text> = ["Mabel", "Mary", "Mead", "Mei", "Meyer", "Nadia", "Noor", "Nuno"]
   nodes = group(leaves(keys), 6, names.style())
   expect nodes.size == 2 and labels(nodes) == ["Up to M", "N onward"]
-}
-
-test "a label shows the space that it ends with" {
-  keys: List<Text> = ["Anders", "Ann", "Ann lee", "Ann smith"]
-  nodes = group(leaves(keys), 2, names.style())
-  expect nodes.size == 2 and labels(nodes) == ["Before Ann␣", "Ann␣ onward"]
 }
 
 test "each character that two names share costs their break 50 points" (shared: Text) {

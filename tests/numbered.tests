@@ -1,3 +1,4 @@
+// The style for numbered names: its keys, boundaries, ratings and labels.
 import random
 import rangegroups { Node, Range, group, group_for, ungroup }
 import rangegroups/names

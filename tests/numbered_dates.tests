@@ -1,3 +1,4 @@
+// The style for dates with numbered names: its labels and ratings.
 import random
 import rangegroups { Range, group, group_for }
 import rangegroups/dates { Dated }

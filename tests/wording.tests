@@ -1,4 +1,4 @@
-// A name that could be taken for a label's own words is in quotes.
+// The wording that all styles share: which names are quoted, and which characters are marked.
 import rangegroups { Range, group }
 import rangegroups/names
 import rangegroups/numbered
@@ -55,4 +55,10 @@ test label {
   "\u{a0}up", "Zz\tto”"                => "“[U+00A0]up” to before Zz\tto[U+201D]"
   "A\u{200d}to", "B"                   => "“A\u{200d}to” to end of A"
   "Up-to-date", "Up2"                  => "Up-to-date to Up1"
+}
+
+test "a label shows the space that it ends with" {
+  keys: List<Text> = ["Anders", "Ann", "Ann lee", "Ann smith"]
+  nodes = group(leaves(keys), 2, names.style())
+  expect nodes.size == 2 and labels(nodes) == ["Before Ann␣", "Ann␣ onward"]
 }
