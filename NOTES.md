@@ -45,7 +45,7 @@
   between three quarters full. Of equally good breaks, it gives up those near the folder's end.
 - A new grouping leaves room to grow, so it can have a level more than the tightest packing would,
   or two at a small limit.
-- In the numbered styles, a break that's one piece earlier is worth 50 points, and each trailing
+- In the numbered styles, a break that's one token earlier is worth 50 points, and each trailing
   zero of its boundary's number is worth 25. The number 0 counts as having none.
 - Within a day, numbered names' ratings above that of a first letter are squeezed in below a day's,
   so breaks at very round numbers can tie.

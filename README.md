@@ -94,14 +94,14 @@ fn main() {
 ```
 It prints `Up to Scan 99`, `Scan 100 to 999` and `Scan 1000 onward`.
 
-- **Order.** `numbered.key` ignores case and accents, and then reads a name as pieces. Each run of
-  the digits 0 to 9 is a number, of any length, and each other character is a piece, even a sign or
+- **Order.** `numbered.key` ignores case and accents, and then reads a name as tokens. Each run of
+  the digits 0 to 9 is a number, of any length, and each other character is a token, even a sign or
   a point. Numbers compare by value, and against a character as "0" does. So "v1.9" comes before
   "v1.10", and "Scan 007" and "scan 7" have equal keys.
-- **Breaks** are more natural at earlier pieces and at rounder numbers. With dates, any break
+- **Breaks** are more natural at earlier tokens and at rounder numbers. With dates, any break
   between days is more natural than any within one.
 - **Labels.** A number means that whole number, and the last part stands for every name that starts
-  with its pieces. "Scan 100 to 999" has "Scan 999b.png", and not "Scan 15" or "Scan 9990".
+  with its tokens. "Scan 100 to 999" has "Scan 999b.png", and not "Scan 15" or "Scan 9990".
 - **Short labels.** Where both parts of "this to that" differ only in the number that they end in,
   the second is just that number, as in "Box 3 page 20 to 39" and "3 Mar 2026: Img_20 to 99". It
   stays in full if the names are quoted, or start with a digit or a sign such as #, where the number

@@ -11,12 +11,12 @@ import ./wording
 
 const digit_set = ascii_set("0123456789")
 
-// A break at a number with two more trailing zeros is as good as one that's a piece earlier.
+// A break at a number with two more trailing zeros is as good as one that's a token earlier.
 const points_per_zero = 25
 
-// A name as a row of pieces: each run of digits is a number, and each other character is a piece.
+// A name as a row of tokens: each run of digits is a number, and each other character is a token.
 //
-// The code is the name with each number rewritten so that `<` on the text compares the pieces. A
+// The code is the name with each number rewritten so that `<` on the text compares the tokens. A
 // number becomes a 1 for each of its digits, a 0, and then those digits, with no leading zeros. So
 // 42 is 11042, and zero is 0. That's all digits, so against a character it compares as 0 does.
 pub type Numbered { code: Text }
@@ -132,10 +132,10 @@ fn rate(before: Numbered, after: Numbered) -> Int {
   start = boundary(before, after).text()
   (_, number) = cut_last_number(start)
   zeros = if number == "0" { 0 } else { number.size - number.trim_end_chars("0").size }
-  points_per_zero * zeros - names.points_per_char * (piece_count(start) - 1)
+  points_per_zero * zeros - names.points_per_char * (token_count(start) - 1)
 }
 
-fn piece_count(text: Str) -> Int {
+fn token_count(text: Str) -> Int {
   var count = 0, rest = text
   while cut_first_number(rest) is some((front, _, back)) {
     decreases rest.size
@@ -147,7 +147,7 @@ fn piece_count(text: Str) -> Int {
   count + rest.char_count()
 }
 
-// The start of `after`, through the first piece that differs. If that's a number in both names,
+// The start of `after`, through the first token that differs. If that's a number in both names,
 // it's rounded down as far as leaves it above the other.
 fn boundary(before: Numbered, after: Numbered) -> Numbered {
   claim if before < after { before < result <= after }
@@ -193,7 +193,7 @@ fn shorten(start: Str, last: Str) -> Text? {
   if start[0] <= '9' { none } else { number }
 }
 
-// The pieces that come just before `end`, as "V1.9" does before "V1.10".
+// The tokens that come just before `end`, as "V1.9" does before "V1.10".
 fn last_prefix(end: Str) -> Text? {
   (stem, number) = cut_last_number(end)
   if number.is_empty() { names.last_prefix(end) } else { stem + try one_less(number) }

@@ -8,7 +8,7 @@ import rangegroups/names
 import rangegroups/numbered { Numbered }
 import rangegroups/numbered_dates { NumberedDated }
 import ./helpers { SmallLimit, expect_rules, groupable, is_in, leaves }
-import ./pieces { pieces_of, text_of }
+import ./tokens { tokens_of, text_of }
 import ./samples { nth_day, random_numbered_name, random_plain_name }
 
 // Characters that leave no ink: a space, a tab, a no-break space and a zero-width joiner.
@@ -167,9 +167,9 @@ fn padded(text: Str) -> Text {
     if text.cut_text(mark) is (front, some(back)) { return padded(front) + mark + padded(back) }
   }
 
-  expect text_of(pieces_of(text)) == text  // It has no leading zeros of its own.
-  pieces_of(text)
-    .map(piece => if piece.char == '0' { piece.digits.pad_start(90, '0') } else { "{piece.char}" })
+  expect text_of(tokens_of(text)) == text  // It has no leading zeros of its own.
+  tokens_of(text)
+    .map(token => if token.char == '0' { token.digits.pad_start(90, '0') } else { "{token.char}" })
     .join("")
 }
 

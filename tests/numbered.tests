@@ -4,7 +4,7 @@ import rangegroups { Node, Range, group, group_for, ungroup }
 import rangegroups/names
 import rangegroups/numbered { Numbered, key }
 import ./helpers { SmallLimit, all_groups, expect_rules, groupable, labels, leaves, outline, span }
-import ./pieces { pieces_of, text_of }
+import ./tokens { tokens_of, text_of }
 import ./samples { invoices, random_numbered_name }
 
 test "numbers compare by value, and against a character as 0 does" {
@@ -25,13 +25,13 @@ test "decimals aren't in order of value" {
   expect key("0.5") < key("0.25") and key("1.05") == key("1.5")
 }
 
-test "keys compare as their pieces do" (seed: u64) {
+test "keys compare as their tokens do" (seed: u64) {
   var rng = random.new(seed)
   shared = random_numbered_name(edit rng)
   for _ in 0..50 {
     (a, b) = (shared + random_numbered_name(edit rng), shared + random_numbered_name(edit rng))
-    expect (key(a) < key(b)) == (pieces_of(names.key(a)) < pieces_of(names.key(b)))
-    expect "{key(a)}" == text_of(pieces_of(names.key(a)))
+    expect (key(a) < key(b)) == (tokens_of(names.key(a)) < tokens_of(names.key(b)))
+    expect "{key(a)}" == text_of(tokens_of(names.key(a)))
   }
 }
 
