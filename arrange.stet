@@ -25,7 +25,7 @@ fn arrange<K: Ordered + Copy + Owned, V: Copy + Owned>(
   claim is_row(result, Range<K> {})
   claim if trees.size <= rules.limit and levels(previous) == 0 { levels(result) == 0 }
   claim keeps_groups(trees, previous, result, rules.limit)
-  claim keeps_folders(trees, previous, members(result), rules.limit)
+  claim folders_are_stable_if_row(trees, previous, members(result), rules.limit)
   claim terminates
   decreases (weight(trees), 2, 0)
 
@@ -36,7 +36,7 @@ fn arrange<K: Ordered + Copy + Owned, V: Copy + Owned>(
   proof ties_carry_over(trees, rules.limit)
   while nodes.size == 1 and edit nodes[0] is :group(only) {
     invariant keeps_groups(trees, previous, nodes, rules.limit)
-    invariant keeps_folders(trees, previous, members(nodes), rules.limit)
+    invariant folders_are_stable_if_row(trees, previous, members(nodes), rules.limit)
     invariant if levels(previous) == 0 { nodes.size == trees.size and levels(nodes) == 0 }
     decreases levels(nodes)
 
@@ -70,9 +70,9 @@ fn refill<K: Ordered + Copy + Owned, V: Copy + Owned>(
   claim all_follow(result, rules)
   claim identical(without_groups(result), shapes_of(trees))
   claim is_row(result, bounds)
-  claim keeps_all_groups(trees, previous, result, rules.limit)
+  claim keeps_even_a_sole_group(trees, previous, result, rules.limit)
   claim has_due_size(trees, previous, result, rules.limit)
-  claim keeps_folders(trees, previous, members(result), rules.limit)
+  claim folders_are_stable_if_row(trees, previous, members(result), rules.limit)
   decreases (weight(trees), 1, 2 * levels(previous) + 1)
 
   level = height(previous)
@@ -101,8 +101,8 @@ fn place<K: Ordered + Copy + Owned, V: Copy + Owned>(
   claim all_follow(nodes_of(result), rules)
   claim identical(without_groups(nodes_of(result)), shapes_of(trees))
   claim is_row(nodes_of(result), bounds)
-  claim keeps_all_groups(trees, previous, nodes_of(result), rules.limit)
-  claim keeps_folders(trees, previous, members(nodes_of(result)), rules.limit)
+  claim keeps_even_a_sole_group(trees, previous, nodes_of(result), rules.limit)
+  claim folders_are_stable_if_row(trees, previous, members(nodes_of(result)), rules.limit)
   claim are_justified(result, levels(previous), rules.limit)
   claim if is_steady(previous, trees, rules.limit) {
     nodes_of(result).size == previous.size and all_stay(result)
@@ -204,7 +204,7 @@ fn to_items<K: Ordered + Copy + Owned, V: Copy + Owned>(
   proved require ties_fit(trees, rules.limit)
   claim all_follow(result, rules)
   claim are_items_of(trees, result)
-  claim keeps_folders(trees, previous, members(result), rules.limit)
+  claim folders_are_stable_if_row(trees, previous, members(result), rules.limit)
   decreases (weight(trees), 0, 0)
 
   earlier = predecessors(trees, previous)
@@ -212,7 +212,7 @@ fn to_items<K: Ordered + Copy + Owned, V: Copy + Owned>(
   nodes.reserve(trees.size)
   for at, tree in trees {
     invariant members(nodes).size == at and every done, item in members(nodes) {
-      keeps_folder(trees, done, previous, item, rules.limit)
+      is_regrouped_from_predecessor(trees, done, previous, item, rules.limit)
     }
 
     children = if tree.children.is_empty() {
@@ -227,7 +227,7 @@ fn to_items<K: Ordered + Copy + Owned, V: Copy + Owned>(
     nodes.push(:item(item))
   }
 
-  proof each_folder_is_kept(trees, previous, members(nodes), rules.limit)
+  proof predecessors_give_stability(trees, previous, members(nodes), rules.limit)
   nodes
 }
 

@@ -13,6 +13,8 @@ pub spec fn is_stable<K: Ordered, V>(
     and folders_are_stable(trees, members(previous), members(nodes), limit)
 }
 
+// Each folder that has a sure predecessor keeps that one's healthy groups, and so on all the way
+// down. `known` has the previous items, and `items` has the new one for each tree.
 pub spec fn folders_are_stable<K: Ordered, V>(
   trees: [Tree<K, V>],
   known: [Item<K, V>],

@@ -7,6 +7,7 @@ spec fn nodes_of<K, V>(fates: [Fate<K, V>]) -> [Node<K, V>] {
   fates.flat_map(fate => part_of(fate))
 }
 
+// The nodes that a fate is about, as they are before the row is mended.
 spec fn part_of<K, V>(fate: Fate<K, V>) -> [Node<K, V>] {
   match fate {
     :stays(inserted) | :dissolves(inserted) => [:group(inserted)]
@@ -45,6 +46,7 @@ spec fn progress<K, V>(at: Int, settled: [Node<K, V>], stretch: Stretch<K, V>) -
   Progress { at, done: settled, start: stretch.start, open: stretch.nodes }
 }
 
+// The nodes of a fate come just after those of the fates before it.
 proof fn fate_is_next<K, V>(fates: [Fate<K, V>], at: Int) {
   spec done = nodes_of(fates[..at]).size
 

@@ -2,7 +2,9 @@
 
 part of rangegroups
 
-spec fn keeps_folders<K: Ordered, V>(
+// What `folders_are_stable` says, if the previous grouping is a row, as every earlier result is. In
+// one that isn't, a key may not lead to its item, so nothing is promised.
+spec fn folders_are_stable_if_row<K: Ordered, V>(
   trees: [Tree<K, V>],
   previous: [Node<K, V>],
   items: [Item<K, V>],
@@ -12,6 +14,7 @@ spec fn keeps_folders<K: Ordered, V>(
   if is_row(previous, Range<K> {}) { folders_are_stable(trees, members(previous), items, limit) }
 }
 
+// `found` is fit to regroup from, and it's the predecessor of the folder at `at` if that has one.
 spec fn is_predecessor<K: Ordered, V>(
   found: read Item<K, V>?,
   trees: [Tree<K, V>],
@@ -26,6 +29,7 @@ spec fn is_predecessor<K: Ordered, V>(
         }
 }
 
+// The children of each item in a row are a row too.
 proof fn members_are_sound<K: Ordered, V>(nodes: [Node<K, V>]) {
   require every node in nodes { is_sound(node) }
   claim every item in members(nodes) { is_row(item.children, Range<K> {}) }
@@ -46,7 +50,7 @@ proof fn run_is_counted<K: Ordered, V>(trees: [Tree<K, V>], start: Int, end: Int
 }
 
 // The item was made from the tree at `at`, starting from that tree's predecessor if it has one.
-spec fn keeps_folder<K: Ordered, V>(
+spec fn is_regrouped_from_predecessor<K: Ordered, V>(
   trees: [Tree<K, V>],
   at: Int,
   previous: [Node<K, V>],
@@ -57,19 +61,28 @@ spec fn keeps_folder<K: Ordered, V>(
   if is_row(previous, Range<K> {}) and predecessor(trees, at, members(previous)) is some(known) {
     (trees[at].children.is_empty() and item.children.is_empty())
       or (keeps_groups(trees[at].children, known.children, item.children, limit)
-        and keeps_folders(trees[at].children, known.children, members(item.children), limit))
+        and folders_are_stable_if_row(
+          trees[at].children,
+          known.children,
+          members(item.children),
+          limit,
+        ))
   }
 }
 
-proof fn each_folder_is_kept<K: Ordered, V>(
+// If each item was regrouped from its predecessor, all the folders are stable.
+proof fn predecessors_give_stability<K: Ordered, V>(
   trees: [Tree<K, V>],
   previous: [Node<K, V>],
   items: [Item<K, V>],
   limit: Int,
 ) {
   require items.size == trees.size
-  require every at, item in items { keeps_folder(trees, at, previous, item, limit) }
-  claim keeps_folders(trees, previous, items, limit)
+  require every at, item in items {
+    is_regrouped_from_predecessor(trees, at, previous, item, limit)
+  }
+
+  claim folders_are_stable_if_row(trees, previous, items, limit)
 
   if is_row(previous, Range<K> {}) { members_are_sound(previous) }
 }
@@ -95,6 +108,7 @@ proof fn predecessor_in_part<K: Ordered, V>(
   }
 }
 
+// Two neighboring runs of stable folders make one, if no key is in both.
 proof fn folders_join<K: Ordered, V>(
   task: Refill<K, V>,
   middle: Int,
@@ -105,10 +119,10 @@ proof fn folders_join<K: Ordered, V>(
   spec trees = task.trees
 
   require 0 <= middle <= end <= trees.size, divides(trees, middle)
-  require keeps_folders(trees[..middle], task.previous, front, task.limit)
-  require keeps_folders(trees[middle..end], task.previous, back, task.limit)
+  require folders_are_stable_if_row(trees[..middle], task.previous, front, task.limit)
+  require folders_are_stable_if_row(trees[middle..end], task.previous, back, task.limit)
 
-  claim keeps_folders(trees[..end], task.previous, front + back, task.limit)
+  claim folders_are_stable_if_row(trees[..end], task.previous, front + back, task.limit)
 
   known = members(task.previous)
   prove every at in 0..end {
@@ -125,7 +139,9 @@ proof fn folders_join<K: Ordered, V>(
   }
 }
 
-proof fn span_keeps_folders<K: Ordered, V>(
+// The folders are still stable once one more previous group has been refilled. The predecessors of
+// those in its range are all inside it.
+proof fn span_has_stable_folders<K: Ordered, V>(
   task: Refill<K, V>,
   now: Filled<K, V>,
   span: Span<K, V>,
@@ -137,18 +153,28 @@ proof fn span_keeps_folders<K: Ordered, V>(
   require is_next(task, now, span),
     0 <= now.done <= span.start <= span.end,
     divides(task.trees, now.done)
-  require keeps_folders(task.trees[..now.done], task.previous, members(now.nodes), task.limit)
-  require keeps_folders(task.trees[now.done..span.start], task.previous, between, task.limit)
-  require keeps_folders(inside, span.known.children, placed, task.limit)
+  require folders_are_stable_if_row(
+    task.trees[..now.done],
+    task.previous,
+    members(now.nodes),
+    task.limit,
+  )
+  require folders_are_stable_if_row(
+    task.trees[now.done..span.start],
+    task.previous,
+    between,
+    task.limit,
+  )
+  require folders_are_stable_if_row(inside, span.known.children, placed, task.limit)
 
-  claim keeps_folders(
+  claim folders_are_stable_if_row(
     task.trees[..span.end],
     task.previous,
     members(now.nodes) + between + placed,
     task.limit,
   )
 
-  prove keeps_folders(inside, task.previous, placed, task.limit) by {
+  prove folders_are_stable_if_row(inside, task.previous, placed, task.limit) by {
     if is_row(task.previous, Range<K> {}) {
       prove every tree in inside {
         identical(

@@ -2,7 +2,9 @@
 
 part of rangegroups
 
-spec fn keeps_all_groups<K: Ordered, V>(
+// What `keeps_groups` says, without its exception for a group that holds all the trees. Only
+// `arrange` removes that one, at the very end.
+spec fn keeps_even_a_sole_group<K: Ordered, V>(
   trees: [Tree<K, V>],
   previous: [Node<K, V>],
   nodes: [Node<K, V>],
@@ -27,6 +29,7 @@ spec fn has_due_size<K: Ordered, V>(
     }
 }
 
+// The nodes are an item for each tree, with no groups beside them.
 spec fn are_items_of<K: Ordered, V>(trees: [Tree<K, V>], nodes: [Node<K, V>]) -> Bool {
   nodes.size == trees.size
     and identical(without_groups(nodes), shapes_of(trees))
@@ -49,12 +52,14 @@ spec data Filled<K, V> { at: Int, done: Int, nodes: List<Node<K, V>> }
 // A previous group, and the positions of the trees that are in its range.
 spec data Span<K, V> { known: Group<K, V>, start: Int, end: Int }
 
+// The call was given what it requires.
 spec fn is_valid<K: Ordered, V>(task: Refill<K, V>) -> Bool {
   are_sorted(task.trees)
     and nests(task.previous, task.bounds)
     and every tree in task.trees { task.bounds.has(tree.key) }
 }
 
+// All that `place` claims holds of the part that it has done.
 spec fn is_refilled<K: Ordered, V>(task: Refill<K, V>, now: Filled<K, V>) -> Bool {
   opaque
   0 <= now.at <= task.previous.size
@@ -63,8 +68,13 @@ spec fn is_refilled<K: Ordered, V>(task: Refill<K, V>, now: Filled<K, V>) -> Boo
     and is_in_step(task, now.at, now.done)
     and is_in_order(task, now)
     and identical(without_groups(now.nodes), shapes_of(task.trees[..now.done]))
-    and keeps_all_groups(task.trees, task.previous[..now.at], now.nodes, task.limit)
-    and keeps_folders(task.trees[..now.done], task.previous, members(now.nodes), task.limit)
+    and keeps_even_a_sole_group(task.trees, task.previous[..now.at], now.nodes, task.limit)
+    and folders_are_stable_if_row(
+      task.trees[..now.done],
+      task.previous,
+      members(now.nodes),
+      task.limit,
+    )
     and (if levels(task.previous) == 0 { now.nodes.is_empty() and now.done == 0 })
     and if is_steady(task.previous, task.trees, task.limit) { now.nodes.size == now.at }
 }
@@ -99,6 +109,7 @@ spec fn is_in_order<K: Ordered, V>(task: Refill<K, V>, now: Filled<K, V>) -> Boo
     }
 }
 
+// The span is that of the next previous node.
 spec fn is_next<K: Ordered, V>(task: Refill<K, V>, now: Filled<K, V>, span: Span<K, V>) -> Bool {
   0 <= now.at < task.previous.size
     and task.previous[now.at] is :group(known)
@@ -111,11 +122,13 @@ spec fn is_next<K: Ordered, V>(task: Refill<K, V>, now: Filled<K, V>, span: Span
     }
 }
 
+// A previous item has no range, so passing it changes nothing.
 proof fn refill_skips_item<K: Ordered, V>(task: Refill<K, V>, now: Filled<K, V>) {
   require is_refilled(task, now), 0 <= now.at < task.previous.size
   claim if task.previous[now.at] is :item(_) { is_refilled(task, Filled { ..now, at: now.at + 1 }) }
 }
 
+// The next group can be refilled with the trees of its span.
 proof fn span_is_next<K: Ordered, V>(task: Refill<K, V>, now: Filled<K, V>, span: Span<K, V>) {
   require is_refilled(task, now), is_next(task, now, span)
   claim now.done <= span.start <= span.end and is_valid(Refill {
@@ -128,6 +141,7 @@ proof fn span_is_next<K: Ordered, V>(task: Refill<K, V>, now: Filled<K, V>, span
   span_keeps_step(task, now, span)
 }
 
+// The end of a span divides the trees and the previous groups at the same key.
 proof fn span_keeps_step<K: Ordered, V>(task: Refill<K, V>, now: Filled<K, V>, span: Span<K, V>) {
   require is_valid(task),
     is_in_step(task, now.at, now.done),
@@ -138,6 +152,7 @@ proof fn span_keeps_step<K: Ordered, V>(task: Refill<K, V>, now: Filled<K, V>, s
   claim if is_steady(task.previous, task.trees, task.limit) { now.done == span.start }
 }
 
+// The items before a span, and then what it became, go on from the row so far.
 proof fn span_keeps_order<K: Ordered, V>(
   task: Refill<K, V>,
   now: Filled<K, V>,
@@ -164,6 +179,7 @@ proof fn span_keeps_order<K: Ordered, V>(
   prove every node in front + placed { ends_by(node, span.known.range.end) }
 }
 
+// The items of the next trees go on from the row so far.
 proof fn items_follow<K: Ordered, V>(
   task: Refill<K, V>,
   now: Filled<K, V>,
@@ -175,6 +191,7 @@ proof fn items_follow<K: Ordered, V>(
   claim is_row(now.nodes + items, task.bounds)
 }
 
+// The nodes are just one group, with these children and this range.
 spec fn is_group_of<K, V>(children: [Node<K, V>], range: Range<K>, nodes: [Node<K, V>]) -> Bool {
   nodes.size == 1
     and nodes[0] is :group(only)
@@ -193,6 +210,7 @@ spec fn is_placed<K, V>(
   is_group_of(children, range, placed)
 }
 
+// Placing a group's refilled children keeps it if it's healthy, and every healthy group inside it.
 proof fn healthy_is_placed<K: Ordered, V>(
   trees: [Tree<K, V>],
   known: Group<K, V>,
@@ -204,13 +222,14 @@ proof fn healthy_is_placed<K: Ordered, V>(
   spec inside = trees_in(trees, known.range)
 
   require is_placed(children, known.range, placed, limit)
-  require keeps_all_groups(inside, known.children, children, limit),
+  require keeps_even_a_sole_group(inside, known.children, children, limit),
     has_due_size(inside, known.children, children, limit)
 
-  claim keeps_all_groups(trees, [node], placed, limit)
+  claim keeps_even_a_sole_group(trees, [node], placed, limit)
   claim if is_healthy(node, trees, limit) { is_healthy_size(children.size, limit) }
 }
 
+// One turn of the loop in `place`, for a previous group.
 proof fn refill_takes_group<K: Ordered, V>(
   task: Refill<K, V>,
   now: Filled<K, V>,
@@ -225,15 +244,15 @@ proof fn refill_takes_group<K: Ordered, V>(
   require is_refilled(task, now), is_next(task, now, span), 0 <= now.done <= span.start <= span.end
   require are_items_of(task.trees[now.done..span.start], between)
   require is_row(children, span.known.range), identical(without_groups(children), shapes_of(inside))
-  require keeps_all_groups(inside, span.known.children, children, task.limit),
+  require keeps_even_a_sole_group(inside, span.known.children, children, task.limit),
     has_due_size(inside, span.known.children, children, task.limit)
-  require keeps_folders(
+  require folders_are_stable_if_row(
     task.trees[now.done..span.start],
     task.previous,
     members(between),
     task.limit,
   )
-  require keeps_folders(inside, span.known.children, members(children), task.limit)
+  require folders_are_stable_if_row(inside, span.known.children, members(children), task.limit)
   require is_placed(children, span.known.range, placed, task.limit)
 
   claim is_refilled(task, Filled { at: now.at + 1, done: span.end, nodes })
@@ -249,9 +268,10 @@ proof fn refill_takes_group<K: Ordered, V>(
   healthy_is_placed(task.trees, span.known, children, placed, task.limit)
   prove levels(task.previous) >= levels_of(task.previous[now.at]) > 0
   keeps_one_more(task, now, between, placed)
-  span_keeps_folders(task, now, span, members(between), members(placed))
+  span_has_stable_folders(task, now, span, members(between), members(placed))
 }
 
+// The healthy groups of one more previous node are kept, along with those before it.
 proof fn keeps_one_more<K: Ordered, V>(
   task: Refill<K, V>,
   now: Filled<K, V>,
@@ -259,9 +279,9 @@ proof fn keeps_one_more<K: Ordered, V>(
   placed: [Node<K, V>],
 ) {
   require 0 <= now.at < task.previous.size
-  require keeps_all_groups(task.trees, task.previous[..now.at], now.nodes, task.limit)
-  require keeps_all_groups(task.trees, [task.previous[now.at]], placed, task.limit)
-  claim keeps_all_groups(
+  require keeps_even_a_sole_group(task.trees, task.previous[..now.at], now.nodes, task.limit)
+  require keeps_even_a_sole_group(task.trees, [task.previous[now.at]], placed, task.limit)
+  claim keeps_even_a_sole_group(
     task.trees,
     task.previous[..now.at + 1],
     now.nodes + between + placed,
@@ -269,19 +289,25 @@ proof fn keeps_one_more<K: Ordered, V>(
   )
 }
 
+// The items after the last previous group complete the row.
 proof fn refill_ends<K: Ordered, V>(task: Refill<K, V>, now: Filled<K, V>, rest: [Node<K, V>]) {
   spec nodes = now.nodes + rest
 
   require is_refilled(task, now), now.at == task.previous.size, 0 <= now.done <= task.trees.size
   require are_items_of(task.trees[now.done..], rest)
-  require keeps_folders(task.trees[now.done..], task.previous, members(rest), task.limit)
+  require folders_are_stable_if_row(
+    task.trees[now.done..],
+    task.previous,
+    members(rest),
+    task.limit,
+  )
 
-  claim keeps_folders(task.trees, task.previous, members(nodes), task.limit) by {
+  claim folders_are_stable_if_row(task.trees, task.previous, members(nodes), task.limit) by {
     folders_join(task, now.done, task.trees.size, members(now.nodes), members(rest))
   }
 
   claim is_row(nodes, task.bounds), identical(without_groups(nodes), shapes_of(task.trees))
-  claim keeps_all_groups(task.trees, task.previous, nodes, task.limit)
+  claim keeps_even_a_sole_group(task.trees, task.previous, nodes, task.limit)
   claim has_due_size(task.trees, task.previous, nodes, task.limit)
   claim if is_steady(task.previous, task.trees, task.limit) {
     rest.is_empty() and nodes.size == task.previous.size
@@ -295,12 +321,14 @@ proof fn refill_ends<K: Ordered, V>(task: Refill<K, V>, now: Filled<K, V>, rest:
   }
 }
 
+// The trees of a span are those in its range.
 proof fn slice_is_range<K: Ordered, V>(trees: [Tree<K, V>], range: Range<K>, start: Int, end: Int) {
   require 0 <= start <= end <= trees.size
   require every at, tree in trees { range.has(tree.key) == (start <= at < end) }
   claim identical(trees_in(trees, range), trees[start..end])
 }
 
+// A row that has all the trees has them all within its range.
 proof fn holds_every_tree<K: Ordered, V>(
   trees: [Tree<K, V>],
   nodes: [Node<K, V>],
