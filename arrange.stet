@@ -77,7 +77,6 @@ fn refill<K: Ordered + Copy + Owned, V: Copy + Owned>(
 
   level = height(previous)
   if level == 0 { return to_items(trees, previous, rules) }
-  proof ties_carry_over(trees, rules.limit)
   settled = settle(place(trees, previous, bounds, rules), level, bounds, rules)
 
   // Depth counts only in a row that has to change anyway. Putting its shallow neighbors under one
@@ -176,11 +175,7 @@ fn all_loose<K: Owned, V: Owned>(take nodes: List<Node<K, V>>) -> List<Fate<K, V
 
   var fates = List<Fate<K, V>>()
   fates.reserve(nodes.size)
-  for at, node in take nodes {
-    invariant identical(nodes_of(fates), (old nodes)[..at])
-
-    fates.push(:loose(node))
-  }
+  for node in take nodes { fates.push(:loose(node)) }
 
   fates
 }

@@ -52,7 +52,6 @@ fn settle<K: Ordered + Copy + Owned, V: Copy + Owned>(
     // The nodes that have been passed are now the settled ones, and then those of the stretch.
     invariant is_partway(row, progress(nodes_of((old fates)[..at]).size, settled, stretch))
     invariant all_follow(settled, rules) and all_follow(stretch.nodes, rules)
-    invariant 0 <= stretch.inner_level(level) < level
     invariant if are_level(old fates, level) {
       stretch.inner_level(level) == level - 1
         and are_below(settled, level + 1)

@@ -33,7 +33,6 @@ fn recut_row(cuts: [Int], ratings: [Int?], limit: Limit, max_pieces: Int) -> Lis
     while peaks.last() is some(inner) and inner.rating <= rating {
       invariant kept.size >= 2 and kept[0] == 0 and kept[kept.size - 1] == cuts[at]
       invariant are_pieces(kept, ratings, limit) and 0 <= spare_pieces <= max_pieces
-      invariant (kept.size - 1) + cuts[at + 1..].size + spare_pieces == max_pieces
       invariant every peak in peaks { 0 < peak.index < kept.size - 1 }
       decreases peaks.size
 

@@ -55,10 +55,4 @@ proof fn fate_is_next<K, V>(fates: [Fate<K, V>], at: Int) {
   claim identical(nodes_of(fates[..at + 1]), nodes_of(fates[..at]) + part_of(fates[at]))
   claim done + part_of(fates[at]).size <= nodes_of(fates).size
   claim identical(nodes_of(fates)[done..done + part_of(fates[at]).size], part_of(fates[at]))
-
-  prove identical(fates, fates[..at] + [fates[at]] + fates[at + 1..])
-  prove identical(
-    nodes_of(fates),
-    nodes_of(fates[..at]) + part_of(fates[at]) + nodes_of(fates[at + 1..]),
-  )
 }

@@ -168,8 +168,6 @@ proof fn row_takes_nodes<K: Ordered, V>(row: Row<K, V>, now: Progress<K, V>, nex
   require is_partway(row, now), 0 <= now.at, now.at + next.size <= row.nodes.size
   require identical(row.nodes[now.at..now.at + next.size], next)
   claim is_partway(row, Progress<K, V> { ..now, at: now.at + next.size, open: now.open + next })
-
-  prove identical(row.nodes[now.at..], next + row.nodes[now.at + next.size..])
 }
 
 proof fn row_keeps_group<K: Ordered, V>(row: Row<K, V>, now: Progress<K, V>, made: [Node<K, V>]) {
