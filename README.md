@@ -146,7 +146,8 @@ needs.
 
 ## How to read a label
 All four styles write names in the same way.
-- A label's last part stands for every name that starts with it, so "Ma to Me" has "Mexico".
+- The name that a label stops at stands for every name that starts with it, so "Ma to Me" has
+  "Mexico". If the label says "before" that name, it has none of them.
 - A label marks a blank that a reader would miss. A space is shown as in "Before Ann␣", and any other
   blank by its code, such as `[U+00A0]`.
 - A label says "before" where it would otherwise end in a letter that's filed as another, such as й.
