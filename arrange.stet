@@ -41,7 +41,8 @@ fn arrange<K: Ordered + Copy + Owned, V: Copy + Owned>(
     decreases levels(nodes)
 
     proof holds_every_tree(trees, only.children, only.range)
-    nodes = merge_sparse(replace(edit only.children, []), everything, rules)
+    level = height(only.children)
+    nodes = mend(replace(edit only.children, []), level, :leave, everything, rules)
   }
 
   while nodes.size > rules.limit {
@@ -84,7 +85,7 @@ fn refill<K: Ordered + Copy + Owned, V: Copy + Owned>(
   if fewest <= settled.size <= rules.limit {
     settled
   } else {
-    even_out(settled, level, bounds, rules)
+    mend(settled, level, :even_out, bounds, rules)
   }
 }
 

@@ -16,7 +16,6 @@ part proofs/refill
 part proofs/rows
 part proofs/ties
 
-import hint
 import json { Json }
 import ./cuts
 import ./namesakes

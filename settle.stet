@@ -25,8 +25,8 @@ fn Stretch.inner_level(self, row_level: Int) -> Int {
   @former_height else (row_level - 1)
 }
 
-// Mends a row whose groups are up to `level` high. Each stretch between the groups that stay is
-// grouped afresh.
+// Carries out the fates of a row whose groups are up to `level` high. Each stretch between the
+// groups that stay is grouped afresh.
 fn settle<K: Ordered + Copy + Owned, V: Copy + Owned>(
   take fates: List<Fate<K, V>>,
   level: Int,
@@ -120,14 +120,19 @@ fn gather<K: Ordered + Copy + Owned, V: Copy + Owned>(
   if stretch.nodes.is_empty() { return [] }
   level = stretch.inner_level(row_level)
   range = Range { start: take stretch.start, end }
-  nodes = even_out(take stretch.nodes, level, range, rules)
+  nodes = mend(take stretch.nodes, level, :even_out, range, rules)
   if nodes.size > rules.limit { pack(nodes, range, rules) } else { enclose(nodes, range, rules) }
 }
 
-// Makes a row of groups that are `level` high, by grouping the lower nodes between them.
-fn even_out<K: Ordered + Copy + Owned, V: Copy + Owned>(
+// Whether the groups that are lower than their row are left so, or put under new groups.
+type ShallowGroups = leave | even_out
+
+// Mends a row whose groups are up to `level` high, by what its nodes are now. Its items, and what's
+// in its sparse groups, are grouped afresh.
+fn mend<K: Ordered + Copy + Owned, V: Copy + Owned>(
   take nodes: List<Node<K, V>>,
   level: Int,
+  shallow: ShallowGroups,
   bounds: Range<K>,
   rules: Rules<K>,
 ) -> List<Node<K, V>> {
@@ -149,37 +154,9 @@ fn even_out<K: Ordered + Copy + Owned, V: Copy + Owned>(
       and are_justified(fates, level, rules.limit)
     invariant if levels(old nodes) <= level { are_level(fates, level) }
 
-    is_too_shallow = node is :group(inserted) and height(inserted.children) < level - 1
+    is_too_shallow =
+      shallow == :even_out and node is :group(inserted) and height(inserted.children) < level - 1
     fates.push(if is_too_shallow { :loose(node) } else { fate_by_size(node, rules.limit) })
-  }
-
-  settle(fates, level, bounds, rules)
-}
-
-// Groups afresh what's in a row's sparse groups, and any items beside its groups.
-fn merge_sparse<K: Ordered + Copy + Owned, V: Copy + Owned>(
-  take nodes: List<Node<K, V>>,
-  bounds: Range<K>,
-  rules: Rules<K>,
-) -> List<Node<K, V>> {
-  proved require all_follow(nodes, rules), is_row(nodes, bounds), can_pack(nodes, rules.limit)
-  claim all_follow(result, rules)
-  claim preserves(old nodes, result, rules.limit)
-  claim is_row(result, bounds)
-  claim levels(result) <= levels(old nodes)
-
-  // Inside `arrange`, this would add to the stack that each level of a deep tree needs.
-  hint.no_inline()
-  level = height(nodes)
-  if level == 0 { return nodes }
-  var fates = List<Fate<K, V>>()
-  fates.reserve(nodes.size)
-  for at, node in take nodes {
-    invariant identical(nodes_of(fates), (old nodes)[..at])
-      and are_justified(fates, level, rules.limit)
-    invariant are_level(fates, level)
-
-    fates.push(fate_by_size(node, rules.limit))
   }
 
   settle(fates, level, bounds, rules)
